@@ -1,0 +1,18 @@
+# Notes
+
+## Open questions
+- **Which way does a half round?** A million over 3,200 K is exactly 312.5, and the spec's "nearest" doesn't choose. Halves round up, so it's 313 mireds. Mireds go back to kelvin in the same way.
+- **What does a lamp become through gels that shift it by 0?** By way of whole mireds, 3,200 K would come back as 3,195 K. It keeps its own kelvin instead.
+- **Is "nearest a target" measured in mireds or in kelvin?** In mireds, since the eye sees equal steps in mireds as about equal.
+- **May a stack use a gel more than once?** Yes, as gel is cut from a roll.
+- **Does the gel list give transmissions?** The spec only names a name and a shift, but says that each gel has a transmission. The list has to give all three. A transmission of exactly 0 or 1 is allowed.
+- **Does the range of 1,000 to 20,000 K apply to the lamp too?** Only to results, so a 25,000 K sky can be corrected into range. A target is a result that's asked for, and a "before" swatch is one that's drawn, so both have to be in range.
+- **How do lumens become lux?** That takes a beam angle, which the spec doesn't mention. The light is spread evenly over a cone, which is the whole sphere unless an angle is given.
+
+## Rules that must always hold
+1. A stack's shift is the sum of its gels' whole mireds, so the same gels give the same result in any order.
+2. A temperature's mireds are the whole number nearest a million divided by it.
+3. A result outside 1,000 to 20,000 K is refused, and never drawn. One inside is never refused.
+4. A gel's transmission is from 0 to 1, and a stack's is the product of its gels'. So a stack never passes more light than its least transparent gel.
+5. No stack of my gels comes nearer the target than the one that I'm told is nearest.
+6. A sheet is saved whole or not at all, and never over my gel list.
