@@ -1,0 +1,49 @@
+// Color temperatures, in kelvin and in mireds.
+
+pub type Kelvin = Int where it >= 1, "has to be a whole number of kelvin, above 0"
+
+pub const lowest_kelvin = 1_000
+pub const highest_kelvin = 20_000
+
+// A temperature that may be given as a result, or drawn.
+pub type InRange = Int where lowest_kelvin <= it <= highest_kelvin
+
+// A million divided by n, to the nearest whole number. It converts in both directions.
+fn reciprocal(n: Int) -> Int {
+  require n >= 1
+
+  (quotient, remainder) = (1_000_000 / n, 1_000_000 % n)
+  if 2 * remainder >= n { quotient + 1 } else { quotient }
+}
+
+// Whether `answer` is within a half of a million divided by n. A half rounds up.
+spec fn is_nearest(answer: Int, n: Int) -> Bool { -n < 2 * (answer * n - 1_000_000) <= n }
+
+pub fn to_mireds(kelvin: Kelvin) -> Int {
+  claim is_nearest(result, kelvin)
+  claim 0 <= result <= 1_000_000
+
+  reciprocal(kelvin)
+}
+
+// What a lamp becomes when its mireds are shifted, or none if that's out of range.
+pub fn shifted(lamp: Kelvin, shift: Int) -> InRange? {
+  claim if shift == 0 {
+    if 1_000 <= lamp <= 20_000 { result == lamp } else { result is none }
+  } else {
+    (result is not none) == (50 <= to_mireds(lamp) + shift <= 1_000)
+  }
+
+  claim if shift != 0 and result is some(kelvin) { is_nearest(kelvin, to_mireds(lamp) + shift) }
+
+  // Despite the rounding, a warming gel never cools a lamp, and a cooling gel never warms one.
+  claim if result is some(kelvin) and shift > 0 { kelvin <= lamp }
+  claim if result is some(kelvin) and shift < 0 { kelvin >= lamp }
+
+  // The trip through whole mireds would turn 3,200 K into 3,195 K.
+  if shift == 0 { return InRange.of(lamp) }
+
+  mireds = to_mireds(lamp) + shift
+  if mireds < 1 { return none }
+  InRange.of(reciprocal(mireds))
+}
