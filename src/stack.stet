@@ -1,0 +1,106 @@
+// Gels, and what a stack of them does to a lamp's color and light.
+import big
+import ./temperature { InRange, Kelvin }
+
+// Whole mireds, which are positive for a gel that warms. No two temperatures are further apart than
+// a million, which is 1 K.
+pub type Shift = Int where -1_000_000 <= it <= 1_000_000
+
+pub type Fraction = Decimal(18)
+pub type Transmission = Fraction where 0 <= it <= 1
+
+// A Transmission of 1, in its units.
+const all_light = 1_000_000_000_000_000_000
+
+pub data Gel { name: Text, shift: Shift, transmission: Transmission }
+
+pub fn total_shift(stack: [Gel]) -> Int {
+  claim result == stack.sum(gel => gel.shift)
+
+  stack.sum(gel => gel.shift)
+}
+
+// What a lamp becomes through a stack, or none if that's out of range.
+pub fn kelvin_through(lamp: Kelvin, stack: [Gel]) -> InRange? {
+  claim result == temperature.shifted(lamp, total_shift(stack))
+
+  temperature.shifted(lamp, total_shift(stack))
+}
+
+// The share of a lamp's light that a stack passes. It's an exact fraction, since rounding after
+// each gel would make it depend on their order.
+pub type Share { passed: big.Integer, whole: big.Integer }
+
+spec fn product(factors: [Int]) -> Int {
+  last = factors.last() else return 1
+  product(factors[..factors.size - 1]) * last
+}
+
+pub fn share_passed(stack: [Gel]) -> Share {
+  claim result.passed.value() == product(stack.map(gel => gel.transmission.units))
+  claim result.whole.value() == product(stack.map(_ => all_light))
+
+  // A stack never makes light, or passes more of it than any one of its gels.
+  claim 0 <= result.passed.value() <= result.whole.value() and result.whole.value() > 0
+  claim every gel in stack {
+    result.passed.value() * all_light <= gel.transmission.units * result.whole.value()
+  }
+
+  var passed = big.Integer.from_int(1), whole = big.Integer.from_int(1)
+  for at, gel in stack {
+    invariant passed.value() == product(stack[..at].map(done => done.transmission.units))
+    invariant whole.value() == product(stack[..at].map(_ => all_light))
+    invariant 0 <= passed.value() <= whole.value() and whole.value() > 0
+    invariant every done in stack[..at] {
+      passed.value() * all_light <= done.transmission.units * whole.value()
+    }
+
+    passed = passed.mul_int(gel.transmission.units)
+    whole = whole.mul_int(all_light)
+  }
+
+  Share { passed, whole }
+}
+
+// The nearest float, from 0 to 1.
+pub fn Share.to_float(self) -> F64 {
+  @passed.divide_to_float(@whole) else panic("a share is from 0 to 1")
+}
+
+pub proof fn order_leaves_color_alone(lamp: Kelvin, a: [Gel], b: [Gel]) {
+  require is_permutation(a, b)
+
+  claim total_shift(a) == total_shift(b)
+  claim kelvin_through(lamp, a) == kelvin_through(lamp, b)
+}
+
+pub proof fn order_leaves_light_alone(a: [Gel], b: [Gel]) {
+  require is_permutation(a, b)
+
+  claim share_passed(a).passed.value() == share_passed(b).passed.value()
+  claim share_passed(a).whole.value() == share_passed(b).whole.value()
+
+  permutation_map(a, b, gel => gel.transmission.units)
+  permutation_map(a, b, _ => all_light)
+  product_ignores_order(a.map(gel => gel.transmission.units), b.map(gel => gel.transmission.units))
+  product_ignores_order(a.map(_ => all_light), b.map(_ => all_light))
+}
+
+proof fn product_ignores_order(a: [Int], b: [Int]) {
+  require is_permutation(a, b)
+
+  claim product(a) == product(b)
+
+  if a.last() is some(last) and b.find(last) is some(at) {
+    product_without(b, at)
+    product_ignores_order(a[..a.size - 1], b.without(at))
+  }
+}
+
+proof fn product_without(factors: [Int], at: Int) {
+  require 0 <= at < factors.size
+
+  claim product(factors) == product(factors.without(at)) * factors[at]
+
+  if at < factors.size - 1 { product_without(factors[..factors.size - 1], at) }
+}
