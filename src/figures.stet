@@ -5,6 +5,8 @@ pub fn signed(n: Int) -> Text {
   if n > 0 { "+{n}" } else { "{n}" }
 }
 
+pub fn kelvin(n: Int) -> Text { "{n.with_commas()} K" }
+
 // A measurement, which is finite and not negative, to four significant digits or a whole number.
 pub fn measured(x: F64) -> Text {
   if 1e3 <= x < 1e15 { x.to_fixed(0) } else { printf.format_double(x, 'g', 4) }

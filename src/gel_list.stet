@@ -64,3 +64,5 @@ fn read_shift(text: Str) -> Shift? { Shift.of(try text.to_int()) }
 fn read_transmission(text: Str) -> Transmission? { Transmission.of(try Fraction.read(text)) }
 
 pub fn GelList.gels(self) -> List<Gel> { @by_name.values() }
+
+pub fn GelList.find(self, name: Str) -> Gel? { @by_name.get(unicode.name_key(name)) }

@@ -14,6 +14,12 @@ test "reads what a spreadsheet saves" {
   expect parse(text).gels() == [Gel { name: "Straw, pale", shift: 26, transmission: 1 }]
 }
 
+test "finds a gel by its whole name, in any case" {
+  list = parse("{headings}Full CTB,-137,0.34\n")
+  expect list.find(" full ctb")?.shift == -137
+  expect list.find("Full") is none
+}
+
 test "a transmission is from 0 to 1" {
   expect parse("{headings}a,0,{each("0", "1", "0.333333333333333")}").gels().size == 1
   expect parse("{headings}a,0,{each("1.000001", "-0.1", "55", "55%", "NaN", "")}") fails BadList {

@@ -2,8 +2,11 @@
 import cli
 import io
 import system
+import ./figures
 import ./gel_list { GelList }
 import ./reports
+import ./stack { Gel }
+import ./temperature { InRange, Kelvin }
 
 // Works out what color-correction gels do to a lamp.
 data Options {
@@ -13,12 +16,15 @@ data Options {
 
 type Command =
   | list  // print the gel list
+  // what a lamp becomes through gels: through 3200 "Full CTB"
+  | through(lamp: Text, gel: List<Text>)
 
 Options is cli.Cli { gels as "-g --gels FILE", command as "COMMAND" }
 
-table Problem | exit_code: u8 {
-  bad_input   | 2
-  output_lost | 3
+table Problem  | exit_code: u8 {
+  out_of_range | 1
+  bad_input    | 2
+  output_lost  | 3
 }
 
 type Failure { problem: Problem, message: Text }
@@ -30,16 +36,44 @@ fn read_gel_list(path: Path) -> GelList {
   gel_list.parse(text) catch e { fail bad_input("line {e.line} of the gel list: {e.reason}") }
 }
 
+fn find_gels(list: GelList, names: [Text]) -> List<Gel> {
+  names.map(name => list.find(name) else fail bad_input("\"{name}\" isn't in the gel list"))
+}
+
+fn read_kelvin(text: Str) -> Kelvin {
+  temperature.read_kelvin(text)
+    else fail bad_input("\"{text}\" isn't a temperature in whole kelvin, such as 3200")
+}
+
+fn out_of_range(subject: Str) -> Failure {
+  lowest = figures.kelvin(temperature.lowest_kelvin)
+  highest = figures.kelvin(temperature.highest_kelvin)
+  Failure { problem: :out_of_range, message: "{subject} is outside {lowest} to {highest}" }
+}
+
+fn correct(lamp: Kelvin, gels: [Gel]) -> InRange {
+  stack.kelvin_through(lamp, gels) else {
+    shift = figures.signed(stack.total_shift(gels))
+    fail out_of_range("{figures.kelvin(lamp)} shifted by {shift} mireds")
+  }
+}
+
 fn print(text: Str) {
   io.with_stdout(add => add(text)) catch e {
     fail Failure { problem: :output_lost, message: "the output is incomplete: {e}" }
   }
 }
 
+fn show_correction(list: GelList, lamp: Kelvin, names: [Text]) {
+  gels = find_gels(list, names)
+  print(reports.correction(lamp, gels, correct(lamp, gels)))
+}
+
 fn run(options: Options) {
   list_path: Path = if options.gels is some(file) { file.path() } else { "gels.csv" }
   match options.command {
     :list => print(reports.gel_table(read_gel_list(list_path).gels()))
+    :through(lamp, names) => show_correction(read_gel_list(list_path), read_kelvin(lamp), names)
   }
 }
 

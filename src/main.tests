@@ -45,3 +45,33 @@ test "a missing or faulty gel list is reported" with scenarios {
     )
   })
 }
+
+test "through shows the sum and its result" with scenarios {
+  with_gels(() => {
+    expect run_command("through 3200K 'full ctb' '1/8 CTO' ND") == printed("""
+                   Kelvin  Mireds  Passes
+      Lamp        3,200 K     313
+        Full CTB             -137     34%
+        1/8 CTO               +26     85%
+        ND                      0     50%
+      Result      4,950 K     202  14.45%
+      """)
+  })
+}
+
+test "through refuses a result that's out of range" with scenarios {
+  with_gels(() => {
+    expect run_command("through 3200 'Full CTB' 'Full CTB'")
+      == failed(1, "3,200 K shifted by -274 mireds is outside 1,000 K to 20,000 K")
+    expect run_command("through 1100 'Full CTO'")
+      == failed(1, "1,100 K shifted by +159 mireds is outside 1,000 K to 20,000 K")
+  })
+}
+
+test "through reports an unknown gel or a bad temperature" with scenarios {
+  with_gels(() => {
+    expect run_command("through 3200 Full CTB") == failed(2, `"Full" isn't in the gel list`)
+    expect run_command("through 0 ND")
+      == failed(2, `"0" isn't a temperature in whole kelvin, such as 3200`)
+  })
+}

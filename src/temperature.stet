@@ -1,12 +1,17 @@
 // Color temperatures, in kelvin and in mireds.
 
-pub type Kelvin = Int where it >= 1, "has to be a whole number of kelvin, above 0"
+pub type Kelvin = Int where it >= 1
 
 pub const lowest_kelvin = 1_000
 pub const highest_kelvin = 20_000
 
 // A temperature that may be given as a result, or drawn.
 pub type InRange = Int where lowest_kelvin <= it <= highest_kelvin
+
+// Reads "3200" or "3200K".
+pub fn read_kelvin(text: Str) -> Kelvin? {
+  Kelvin.of(try text.lower_ascii().trim_suffix("k").trim().to_int())
+}
 
 // A million divided by n, to the nearest whole number. It converts in both directions.
 fn reciprocal(n: Int) -> Int {

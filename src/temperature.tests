@@ -36,3 +36,8 @@ test "a shift to zero mireds or below is refused" {
 }
 
 test "a lamp that's out of range can be corrected into it" { expect shifted(25_000, 160) == 5_000 }
+
+test "a temperature is whole kelvin, with or without its unit" {
+  expect read_kelvin(each("3200", "3200K", "3200 k")) == 3_200
+  expect read_kelvin(each("", "K", "0", "-3200", "3200.5", "3200KK")) is none
+}

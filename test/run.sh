@@ -25,5 +25,10 @@ printf 'name,shift,transmission\nFull CTB,-137,0.34\nFull CTO,159,0.55\n' > gels
 expect_exit 0 list
 expect_text out 'Full CTO   +159     55%'
 
+expect_exit 0 through 3200 'Full CTB'
+expect_text out '5,682 K'
+expect_exit 1 through 5600 'Full CTB'
+expect_text err 'outside 1,000 K to 20,000 K'
+
 expect_exit 0 --help
 expect_text out usage
