@@ -5,6 +5,7 @@ import system
 import ./figures
 import ./gel_list { GelList }
 import ./reports
+import ./search
 import ./stack { Gel }
 import ./temperature { InRange, Kelvin }
 
@@ -15,9 +16,9 @@ data Options {
 }
 
 type Command =
-  | list  // print the gel list
-  // what a lamp becomes through gels: through 3200 "Full CTB"
-  | through(lamp: Text, gel: List<Text>)
+  | list                                    // print the gel list
+  | through(kelvin: Text, gel: List<Text>)  // show what a lamp becomes through gels
+  | nearest(kelvin: Text, target: Text)     // find the stack that comes nearest a target
 
 Options is cli.Cli { gels as "-g --gels FILE", command as "COMMAND" }
 
@@ -69,11 +70,24 @@ fn show_correction(list: GelList, lamp: Kelvin, names: [Text]) {
   print(reports.correction(lamp, gels, correct(lamp, gels)))
 }
 
+fn show_nearest(list: GelList, lamp: Kelvin, wanted: Kelvin) {
+  target = InRange.of(wanted) else fail out_of_range("the target of {figures.kelvin(wanted)}")
+  matches = search.nearest_stacks(list.gels(), lamp, target)
+  if matches.is_empty() {
+    fail out_of_range("{figures.kelvin(lamp)} through any of these gels")
+  }
+
+  print(reports.match_table(lamp, target, matches))
+}
+
 fn run(options: Options) {
   list_path: Path = if options.gels is some(file) { file.path() } else { "gels.csv" }
   match options.command {
     :list => print(reports.gel_table(read_gel_list(list_path).gels()))
     :through(lamp, names) => show_correction(read_gel_list(list_path), read_kelvin(lamp), names)
+    :nearest(lamp, target) => {
+      show_nearest(read_gel_list(list_path), read_kelvin(lamp), read_kelvin(target))
+    }
   }
 }
 

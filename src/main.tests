@@ -75,3 +75,27 @@ test "through reports an unknown gel or a bad temperature" with scenarios {
       == failed(2, `"0" isn't a temperature in whole kelvin, such as 3200`)
   })
 }
+
+test "nearest shows each stack that comes nearer than a thinner one" with scenarios {
+  with_gels(() => {
+    write_file("two.csv", "name,shift,transmission\nWarm,40,0.5\nCool,-15,0.8\n")
+    expect run_command("nearest 5000 4000 -g two.csv") == printed("""
+      5,000 K to 4,000 K takes a shift of +50 mireds. The last stack is nearest.
+      Sheets   Result  Shift  Miss  Passes  Stack
+           0  5,000 K      0   -50    100%  no gels
+           1  4,167 K    +40   -10     50%  Warm
+           4  4,000 K    +50     0     16%  2 x Warm, 2 x Cool
+      """)
+  })
+}
+
+test "nearest refuses a target, or a best result, that's out of range" with scenarios {
+  with_gels(() => {
+    expect run_command("nearest 3200 20001")
+      == failed(1, "the target of 20,001 K is outside 1,000 K to 20,000 K")
+
+    write_file("cool.csv", "name,shift,transmission\nCool,-15,0.8\n")
+    expect run_command("nearest 25000 5600 -g cool.csv")
+      == failed(1, "25,000 K through any of these gels is outside 1,000 K to 20,000 K")
+  })
+}

@@ -1,6 +1,7 @@
 // The text that each command prints.
 import unicode
 import ./figures { kelvin, percent, signed }
+import ./search { Match }
 import ./stack { Gel, share_passed, total_shift }
 import ./temperature { InRange, Kelvin, to_mireds }
 
@@ -22,4 +23,32 @@ pub fn correction(lamp: Kelvin, gels: [Gel], corrected: InRange) -> Text {
 
   rows.push(["Result", kelvin(corrected), "{to_mireds(lamp) + total_shift(gels)}", passes(gels)])
   unicode.format_table(rows, [:left, :right, :right, :right])
+}
+
+// Names a stack's gels, and counts the sheets of a gel that's repeated.
+pub fn stack_name(gels: [Gel]) -> Text {
+  if gels.is_empty() { return "no gels" }
+
+  var sheets = Map<Text, Int>()
+  for gel in gels { sheets.increment(gel.name) }
+  sheets.map((name, count) => if count == 1 { "{name}" } else { "{count} x {name}" }).join(", ")
+}
+
+// The thinnest stack comes first, since the very nearest may take too many sheets to be of use.
+pub fn match_table(lamp: Kelvin, target: InRange, matches: [Match]) -> Text {
+  var rows: List<List<Text>> = [["Sheets", "Result", "Shift", "Miss", "Passes", "Stack"]]
+  for found in reverse matches {
+    rows.push([
+      "{found.stack.size}",
+      kelvin(found.kelvin),
+      signed(total_shift(found.stack)),
+      signed(found.miss),
+      passes(found.stack),
+      stack_name(found.stack),
+    ])
+  }
+
+  wanted = signed(to_mireds(target) - to_mireds(lamp))
+  "{kelvin(lamp)} to {kelvin(target)} takes a shift of {wanted} mireds. The last stack is nearest.\n"
+    + unicode.format_table(rows, [:right, :right, :right, :right, :right, :left])
 }

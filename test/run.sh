@@ -30,5 +30,9 @@ expect_text out '5,682 K'
 expect_exit 1 through 5600 'Full CTB'
 expect_text err 'outside 1,000 K to 20,000 K'
 
+expect_exit 0 nearest 3200 5600
+tail -n 1 out | grep -qF '5,587 K   -134     0'
+grep -q '5,682 K  *-137  *-3  *34%  Full CTB$' out
+
 expect_exit 0 --help
 expect_text out usage
