@@ -4,6 +4,7 @@ import io
 import system
 import ./figures
 import ./gel_list { GelList }
+import ./light
 import ./reports
 import ./search
 import ./stack { Gel }
@@ -16,11 +17,21 @@ data Options {
 }
 
 type Command =
-  | list                                    // print the gel list
+  | list  // print the gel list
   | through(kelvin: Text, gel: List<Text>)  // show what a lamp becomes through gels
-  | nearest(kelvin: Text, target: Text)     // find the stack that comes nearest a target
+  | nearest(kelvin: Text, target: Text)  // find the stack that comes nearest a target
+  | light(amount: Text, gel: List<Text>, ThrowOptions)  // convert an output: 5000lm, 800lux or 75fc
+
+data ThrowOptions {
+  distance: Text?,       // from the lamp to the subject, such as 3m or 10ft
+  beam: light.Degrees?,  // the beam's whole angle (default: 360, a bare bulb)
+} where beam is none or distance is not none, "--beam needs a --distance"
 
 Options is cli.Cli { gels as "-g --gels FILE", command as "COMMAND" }
+
+ThrowOptions is cli.Cli {
+  distance as "-d --distance LENGTH", beam as "-b --beam DEGREES"
+}
 
 table Problem  | exit_code: u8 {
   out_of_range | 1
@@ -80,6 +91,23 @@ fn show_nearest(list: GelList, lamp: Kelvin, wanted: Kelvin) {
   print(reports.match_table(lamp, target, matches))
 }
 
+fn read_throw(options: ThrowOptions) -> light.Throw? {
+  distance = try options.distance
+  meters = light.read_meters(distance)
+    else fail bad_input("\"{distance}\" isn't a distance above 0, such as 3m or 10ft")
+  light.Throw { meters, beam: options.beam else 360 }
+}
+
+fn show_light(output: Str, throw: light.Throw?, gels: [Gel]) {
+  amount = light.read_amount(output)
+    else fail bad_input("\"{output}\" isn't an amount of light, such as 5000lm, 800lux or 75fc")
+  amounts = light.conversions(amount, throw) catch _ {
+    fail bad_input("those numbers are too large or too small to convert")
+  }
+
+  print(reports.light_table(amounts, throw, gels))
+}
+
 fn run(options: Options) {
   list_path: Path = if options.gels is some(file) { file.path() } else { "gels.csv" }
   match options.command {
@@ -87,6 +115,16 @@ fn run(options: Options) {
     :through(lamp, names) => show_correction(read_gel_list(list_path), read_kelvin(lamp), names)
     :nearest(lamp, target) => {
       show_nearest(read_gel_list(list_path), read_kelvin(lamp), read_kelvin(target))
+    }
+    :light(output, names, throw) => {
+      // A plain conversion doesn't need a gel list.
+      gels: List<Gel> = if names.is_empty() {
+        []
+      } else {
+        find_gels(read_gel_list(list_path), names)
+      }
+
+      show_light(output, read_throw(throw), gels)
     }
   }
 }

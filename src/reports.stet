@@ -1,6 +1,7 @@
 // The text that each command prints.
 import unicode
-import ./figures { kelvin, percent, signed }
+import ./figures { kelvin, measured, percent, signed }
+import ./light { Amount, Throw }
 import ./search { Match }
 import ./stack { Gel, share_passed, total_shift }
 import ./temperature { InRange, Kelvin, to_mireds }
@@ -51,4 +52,30 @@ pub fn match_table(lamp: Kelvin, target: InRange, matches: [Match]) -> Text {
   wanted = signed(to_mireds(target) - to_mireds(lamp))
   "{kelvin(lamp)} to {kelvin(target)} takes a shift of {wanted} mireds. The last stack is nearest.\n"
     + unicode.format_table(rows, [:right, :right, :right, :right, :right, :left])
+}
+
+// The same output in each unit, from the bare lamp and through its gels.
+pub fn light_table(amounts: [Amount], throw: Throw?, gels: [Gel]) -> Text {
+  share = share_passed(gels).to_float()
+  var rows: List<List<Text>> = [["", "Bare"]]
+  for amount in amounts { rows.push([amount.unit.label, measured(amount.value)]) }
+
+  var heading = describe_throw(throw)
+  if not gels.is_empty() {
+    heading += "The gels ({stack_name(gels)}) pass {percent(share)} of the light.\n"
+    rows[0].push("Gelled")
+    for at, amount in amounts { rows[at + 1].push(measured(amount.value * share)) }
+  }
+
+  heading + unicode.format_table(rows, [:left, :right, :right])
+}
+
+fn describe_throw(throw: Throw?) -> Text {
+  Throw { meters, beam } =
+    throw else return "Give a --distance to convert between lumens and lux.\n"
+  if beam == 360 {
+    "At {measured(meters)} m, shining in all directions. For a spot or a flood, give its --beam.\n"
+  } else {
+    "At {measured(meters)} m, in a beam of {measured(beam)} degrees.\n"
+  }
 }

@@ -34,5 +34,8 @@ expect_exit 0 nearest 3200 5600
 tail -n 1 out | grep -qF '5,587 K   -134     0'
 grep -q '5,682 K  *-137  *-3  *34%  Full CTB$' out
 
+expect_exit 0 light 1000lux 'Full CTO'
+expect_text out 'Foot-candles  92.9    51.1'
+
 expect_exit 0 --help
 expect_text out usage
