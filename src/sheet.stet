@@ -1,0 +1,96 @@
+// A sheet of before-and-after swatches, with a row for each lamp.
+import shading { srgb }
+import unicode/wrapping
+import ./figures
+import ./font
+import ./lamp_color
+import ./picture { Area, Picture, letter_pitch, ppm_header }
+import ./reports
+import ./stack { Gel, kelvin_through, share_passed, total_shift }
+import ./temperature { InRange }
+
+pub type Row { before: InRange, gels: List<Gel>, after: InRange }
+  // Only the lamp's true result is drawn, and so never one that's out of range.
+  claim kelvin_through(@before, @gels) == @after
+
+// Returns none if the result is out of range.
+pub fn Row.of(lamp: InRange, take gels: List<Gel>) -> Row? {
+  claim (result is none) == (kelvin_through(lamp, old gels) is none)
+  claim if result is some(row) { row.before == lamp and row.gels == old gels }
+
+  after = try kelvin_through(lamp, gels)
+  Row { before: lamp, gels, after }
+}
+
+const margin = 16
+const swatch_width = 368
+const swatch_height = 144
+const bar_height = 8
+const width = 2 * (margin + swatch_width)
+
+const small_type = 2
+const large_type = 4
+const line_height = 22
+const letters_per_line = (swatch_width - margin).floor_div(letter_pitch * small_type)
+
+// The surround is a neutral gray, so that it doesn't tint how the swatches look.
+const background = srgb(0x1c1c1c)
+const empty_bar = srgb(0x444444)
+const light_ink = srgb(0xdddddd)
+
+// Passes the PPM file to `add` a row at a time, so that a long sheet needs little memory.
+pub fn write_ppm<E>(rows: [Row], add: fn([u8]) fails E) {
+  add(ppm_header(width, rows.sum(row => row_height(caption(row)))))
+  for row in rows { add(draw_row(row).bytes) }
+}
+
+// The lines below the "after" swatch.
+fn caption(row: Row) -> List<Text> {
+  shift = figures.signed(total_shift(row.gels))
+  share = figures.percent(share_passed(row.gels).to_float())
+  wrap(reports.stack_name(row.gels)) + wrap("{shift} mireds, passes {share}")
+}
+
+// Breaks text at its spaces, and inside any word that's longer than a line.
+fn wrap(text: Str) -> List<Text> {
+  lines = wrapping.at_spaces(font.spell(text), F64(letters_per_line), word => F64(word.size))
+  lines.flat_map(line => line.bytes.chunks(letters_per_line).map(part => part.utf8_lossy()))
+}
+
+const caption_top = margin + swatch_height + bar_height + 12
+
+fn row_height(caption_lines: [Text]) -> Int {
+  caption_top + caption_lines.size * line_height + margin / 2
+}
+
+// The two swatches touch, since a slight difference only shows at an edge.
+fn draw_row(row: Row) -> Picture {
+  lines = caption(row)
+  var picture = Picture(width, row_height(lines), background)
+  middle = margin + swatch_width
+  draw_swatch(edit picture, margin, "Before", row.before, 1)
+  draw_swatch(edit picture, middle, "After", row.after, share_passed(row.gels).to_float())
+  draw_caption(edit picture, margin, ["Bare lamp"])
+  draw_caption(edit picture, middle, lines)
+  picture
+}
+
+// Dimming a swatch would make orange look brown, so a bar below it shows the light that's left.
+fn draw_swatch(edit picture: Picture, left: Int, title: Str, kelvin: InRange, share: F64) {
+  color = lamp_color.of(kelvin)
+  picture.fill(Area { left, top: margin, width: swatch_width, height: swatch_height }, color)
+  picture.write(title, left + margin, 2 * margin, small_type, background)
+  kelvin_top = swatch_height - large_type * font.glyph_height
+  picture.write(figures.kelvin(kelvin), left + margin, kelvin_top, large_type, background)
+
+  bar = Area { left, top: margin + swatch_height + 2, width: swatch_width, height: bar_height - 2 }
+  lit = (share * F64(swatch_width)).round().to_int() else panic("a share is from 0 to 1")
+  picture.fill(bar, empty_bar)
+  picture.fill(Area { ..bar, width: lit }, light_ink)
+}
+
+fn draw_caption(edit picture: Picture, left: Int, lines: [Text]) {
+  for at, line in lines {
+    picture.write(line, left + margin, caption_top + at * line_height, small_type, light_ink)
+  }
+}
