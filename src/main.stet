@@ -1,5 +1,6 @@
 // The command line, and all of the program's input and output.
 import cli
+import csv
 import io
 import system
 import ./figures
@@ -7,6 +8,7 @@ import ./gel_list { GelList }
 import ./light
 import ./reports
 import ./search
+import ./sheet
 import ./stack { Gel }
 import ./temperature { InRange, Kelvin }
 
@@ -21,6 +23,14 @@ type Command =
   | through(kelvin: Text, gel: List<Text>)  // show what a lamp becomes through gels
   | nearest(kelvin: Text, target: Text)  // find the stack that comes nearest a target
   | light(amount: Text, gel: List<Text>, ThrowOptions)  // convert an output: 5000lm, 800lux or 75fc
+  // save before-and-after swatches. A row is a lamp and its gels: "3200,Full CTB,1/8 CTO"
+  | sheet(row: Rows, SheetOptions)
+
+type Rows = List<Text> where it.size > 0
+
+data SheetOptions {
+  out: cli.File,  // the PPM file to save
+}
 
 data ThrowOptions {
   distance: Text?,       // from the lamp to the subject, such as 3m or 10ft
@@ -28,6 +38,8 @@ data ThrowOptions {
 } where beam is none or distance is not none, "--beam needs a --distance"
 
 Options is cli.Cli { gels as "-g --gels FILE", command as "COMMAND" }
+
+SheetOptions is cli.Cli { out as "-o --out FILE" }
 
 ThrowOptions is cli.Cli {
   distance as "-d --distance LENGTH", beam as "-b --beam DEGREES"
@@ -63,11 +75,8 @@ fn out_of_range(subject: Str) -> Failure {
   Failure { problem: :out_of_range, message: "{subject} is outside {lowest} to {highest}" }
 }
 
-fn correct(lamp: Kelvin, gels: [Gel]) -> InRange {
-  stack.kelvin_through(lamp, gels) else {
-    shift = figures.signed(stack.total_shift(gels))
-    fail out_of_range("{figures.kelvin(lamp)} shifted by {shift} mireds")
-  }
+fn result_out_of_range(lamp: Kelvin, gels: [Gel]) -> Failure {
+  out_of_range("{figures.kelvin(lamp)} shifted by {figures.signed(stack.total_shift(gels))} mireds")
 }
 
 fn print(text: Str) {
@@ -78,7 +87,8 @@ fn print(text: Str) {
 
 fn show_correction(list: GelList, lamp: Kelvin, names: [Text]) {
   gels = find_gels(list, names)
-  print(reports.correction(lamp, gels, correct(lamp, gels)))
+  corrected = stack.kelvin_through(lamp, gels) else fail result_out_of_range(lamp, gels)
+  print(reports.correction(lamp, gels, corrected))
 }
 
 fn show_nearest(list: GelList, lamp: Kelvin, wanted: Kelvin) {
@@ -108,6 +118,30 @@ fn show_light(output: Str, throw: light.Throw?, gels: [Gel]) {
   print(reports.light_table(amounts, throw, gels))
 }
 
+// A row is one line of CSV, so that a name with a comma can be quoted as it is in the gel list.
+fn read_row(list: GelList, text: Str) -> sheet.Row {
+  not_a_row = bad_input("\"{text}\" isn't a lamp and its gels, such as \"3200,Full CTB\"")
+  [cells] = (csv.rows(text, ',') catch _ { fail not_a_row }) else fail not_a_row
+  kelvin = read_kelvin(cells[0])
+  gels = find_gels(list, cells[1..])
+  lamp = InRange.of(kelvin) else fail out_of_range("the lamp of {figures.kelvin(kelvin)}")
+  sheet.Row.of(lamp, gels) else fail result_out_of_range(lamp, gels)
+}
+
+fn save_sheet(list_path: Path, row_texts: [Text], out: Path) {
+  // Nothing is saved over the gel list.
+  claim before io.save_or_print(_, _) { io.is_same_file(list_path, out) returned false }
+
+  list = read_gel_list(list_path)
+  rows = row_texts.map(text => read_row(list, text))
+  {
+    if io.is_same_file(list_path, out) { fail bad_input("--out would overwrite the gel list") }
+    io.save_or_print(out, add => sheet.write_ppm(rows, add))
+  } catch io.Error(e) {
+    fail Failure { problem: :output_lost, message: "can't save the sheet: {e}" }
+  }
+}
+
 fn run(options: Options) {
   list_path: Path = if options.gels is some(file) { file.path() } else { "gels.csv" }
   match options.command {
@@ -126,6 +160,7 @@ fn run(options: Options) {
 
       show_light(output, read_throw(throw), gels)
     }
+    :sheet(rows, saving) => save_sheet(list_path, rows, saving.out.path())
   }
 }
 
