@@ -25,7 +25,9 @@ pub fn Row.of(lamp: InRange, take gels: List<Gel>) -> Row? {
 const margin = 16
 const swatch_width = 368
 const swatch_height = 144
-const bar_height = 8
+const bar_width = swatch_width - 2 * margin
+const bar_height = 6
+const bar_top = margin + swatch_height + 8
 const width = 2 * (margin + swatch_width)
 
 const small_type = 2
@@ -57,7 +59,7 @@ fn wrap(text: Str) -> List<Text> {
   lines.flat_map(line => line.bytes.chunks(letters_per_line).map(part => part.utf8_lossy()))
 }
 
-const caption_top = margin + swatch_height + bar_height + 12
+const caption_top = bar_top + bar_height + 10
 
 fn row_height(caption_lines: [Text]) -> Int {
   caption_top + caption_lines.size * line_height + margin / 2
@@ -83,8 +85,8 @@ fn draw_swatch(edit picture: Picture, left: Int, title: Str, kelvin: InRange, sh
   kelvin_top = swatch_height - large_type * font.glyph_height
   picture.write(figures.kelvin(kelvin), left + margin, kelvin_top, large_type, background)
 
-  bar = Area { left, top: margin + swatch_height + 2, width: swatch_width, height: bar_height - 2 }
-  lit = (share * F64(swatch_width)).round().to_int() else panic("a share is from 0 to 1")
+  bar = Area { left: left + margin, top: bar_top, width: bar_width, height: bar_height }
+  lit = (share * F64(bar_width)).round().to_int() else panic("a share is from 0 to 1")
   picture.fill(bar, empty_bar)
   picture.fill(Area { ..bar, width: lit }, light_ink)
 }

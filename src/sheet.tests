@@ -18,9 +18,9 @@ test "the lamp's own color is on the left, and its color through the gels is on 
 
 test "the bar's length is the share of the light that's left" {
   drawn = draw_row(row_of(3_200, [full_blue]))
-  y = margin + swatch_height + 4
-  expect color_at(drawn, width / 2 + 124, y) == bytes_of(light_ink)  // 34% of 368 is 125.
-  expect color_at(drawn, width / 2 + 125, y) == bytes_of(empty_bar)
+  left = width / 2 + margin
+  expect color_at(drawn, left + 113, bar_top) == bytes_of(light_ink)  // 34% of 336 is 114.
+  expect color_at(drawn, left + 114, bar_top) == bytes_of(empty_bar)
 }
 
 test "a caption names the gels, and what they do" {

@@ -38,8 +38,8 @@ expect_exit 0 light 1000lux 'Full CTO'
 expect_text out 'Foot-candles  92.9    51.1'
 
 expect_exit 0 sheet '3200,Full CTB' '5600,Full CTO' --out sheet.ppm
-[ "$(head -n 3 sheet.ppm | tr '\n' ' ')" = 'P6 768 464 255 ' ]
-[ "$(wc -c < sheet.ppm)" -eq $((15 + 768 * 464 * 3)) ]
+[ "$(head -n 3 sheet.ppm | tr '\n' ' ')" = 'P6 768 472 255 ' ]
+[ "$(wc -c < sheet.ppm)" -eq $((15 + 768 * 472 * 3)) ]
 
 ln -s gels.csv link.ppm
 expect_exit 2 sheet 3200 --out link.ppm
