@@ -1,0 +1,20 @@
+#!/bin/sh
+# Gives each command of the built program, $PROGRAM, far more than a real gel list or stack holds.
+set -eu
+
+# Gel g200 has a shift of 0, and the others go from -200 to 200.
+awk 'BEGIN {
+  print "name,shift,transmission"
+  for (i = 0; i < 5000; i++) printf "g%d,%d,0.999\n", i, i % 401 - 200
+}' > gels.csv
+
+repeat() { awk -v count="$1" -v word="$2" 'BEGIN { while (count-- > 0) print word }'; }
+
+[ "$("$PROGRAM" list | wc -l)" -eq 5001 ]
+
+"$PROGRAM" through 3200 $(repeat 2500 'g0 g400') g66 | tail -n 1 | grep -q '5,587 K  *179  *0.6714%'
+"$PROGRAM" light 1000lux $(repeat 5000 g200) | grep -q '^Lux  *1000  *6.721$'
+"$PROGRAM" nearest 1000 20000 | tail -n 1 | grep -q '^ *5  *20,000 K  *-950  *0 '
+
+"$PROGRAM" sheet $(repeat 100 3200,g66) --out sheet.ppm
+[ "$(wc -c < sheet.ppm)" -eq $((17 + 100 * 768 * 236 * 3)) ]
