@@ -16,3 +16,14 @@
 4. A gel's transmission is from 0 to 1, and a stack's is the product of its gels'. So a stack never passes more light than its least transparent gel.
 5. No stack of my gels comes nearer the target than the one that I'm told is nearest.
 6. A sheet is saved whole or not at all, and never over my gel list.
+
+## Other rules
+- Gel names and the list's headings match in any case. Two gels can't share a name. The columns may be in any order, and other columns and empty rows are ignored.
+- One faulty line refuses the whole gel list. A shift has to be within a million mireds of 0, which is the whole scale down to 1 K, and a transmission may have up to 18 decimals.
+- A temperature is whole kelvin above 0, and may end in K.
+- Only a stack's final result has to be in range, and not the steps on the way.
+- `nearest` leaves out stacks whose result is out of range, and refuses if that's all of them. Of equally near stacks it takes the one with the fewest sheets, and then the one that passes the most light.
+- `light` reads no gel list unless it's given gels. Without a distance it converts only between lux and foot-candles, and `--beam` is refused.
+- Light and percentages are printed to four significant digits, or as a whole number from 1,000 up.
+- A row of `sheet` is a line of CSV, so a name that has a comma goes in double quotes. If any row is refused, nothing is saved.
+- A sheet's white is daylight of about 6,500 K. Its labels are in capitals without accents, with ? for a character that the font lacks.
