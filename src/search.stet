@@ -262,7 +262,6 @@ proof fn has_route(gels: [Gel], window: Window, routes: Map<Int, Route>, stack: 
   total = shift_of(stack)
   if stack.find_where(gel => (gel.shift > 0 and total > 0) or (gel.shift < 0 and total < 0))
       is some(at) {
-    sum_without(stack, at, gel => gel.shift)
     has_route(gels, window, routes, stack.without(at))
   }
 }

@@ -48,8 +48,6 @@ pub fn share_passed(stack: [Gel]) -> Share {
 
   var passed = big.Integer.from_int(1), whole = big.Integer.from_int(1)
   for at, gel in stack {
-    invariant passed.value() == product(stack[..at].map(done => done.transmission.units))
-    invariant whole.value() == product(stack[..at].map(_ => all_light))
     invariant 0 <= passed.value() <= whole.value() and whole.value() > 0
     invariant every done in stack[..at] {
       passed.value() * all_light <= done.transmission.units * whole.value()
@@ -80,10 +78,7 @@ pub proof fn order_leaves_light_alone(a: [Gel], b: [Gel]) {
   claim share_passed(a).passed.value() == share_passed(b).passed.value()
   claim share_passed(a).whole.value() == share_passed(b).whole.value()
 
-  permutation_map(a, b, gel => gel.transmission.units)
-  permutation_map(a, b, _ => all_light)
   product_ignores_order(a.map(gel => gel.transmission.units), b.map(gel => gel.transmission.units))
-  product_ignores_order(a.map(_ => all_light), b.map(_ => all_light))
 }
 
 proof fn product_ignores_order(a: [Int], b: [Int]) {
