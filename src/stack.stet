@@ -10,7 +10,7 @@ pub type Fraction = Decimal(18)
 pub type Transmission = Fraction where 0 <= it <= 1
 
 // A Transmission of 1, in its units.
-const all_light = 1_000_000_000_000_000_000
+const all_light = Fraction(1).units
 
 pub data Gel { name: Text, shift: Shift, transmission: Transmission }
 
