@@ -1,6 +1,7 @@
 // These tests run the real main on a simulated machine.
 import server/scenarios {
-  CommandResult, check_all_or_nothing, read_file, read_file_bytes, run_command, write_file,
+  CommandResult, check_all_or_nothing, check_concurrent, read_file, read_file_bytes, run_command,
+  write_file,
 }
 
 const gels = """
@@ -201,4 +202,8 @@ test "whatever fails, the file holds the old sheet or the new one" with scenario
     write_file("s.ppm", "old")
     check_all_or_nothing("sheet 3200,ND -o s.ppm")
   })
+}
+
+test "two sheets that are saved to one file at once aren't mixed" with scenarios {
+  with_gels(() => check_concurrent("sheet 3200,ND -o s.ppm", "sheet 5600 -o s.ppm"))
 }
