@@ -46,3 +46,56 @@ test "the file has the size that its header gives" (
   height = rows.sum(row => draw_row(row).bytes.size) / (3 * 768)
   expect file.strip_prefix("P6\n768 {height}\n255\n")?.size == 3 * 768 * height
 }
+
+// A black body's sRGB at full brightness, with none of this program's code or formulas. Planck's
+// law was summed over the CIE 1931 observer in steps of 10 nm, which gives the published x and y in
+// lamp_color.tests to 0.0001. Chromium's `color(xyz-d65 …)` turned those into red, green and blue.
+const black_body: [(InRange, [Int; 3])] = [
+  (1_000, [255, 23, 0]),
+  (1_500, [255, 102, 0]),
+  (2_000, [255, 139, 22]),
+  (2_500, [255, 164, 73]),
+  (2_856, [255, 178, 100]),
+  (3_200, [255, 190, 122]),
+  (4_000, [255, 211, 165]),
+  (5_000, [255, 230, 208]),
+  (5_682, [255, 240, 231]),
+  (6_500, [255, 249, 254]),
+  (8_000, [227, 231, 255]),
+  (10_000, [205, 217, 255]),
+  (15_000, [181, 201, 255]),
+  (20_000, [171, 194, 255]),
+]
+
+// A sheet as a viewer reads it from its file.
+data Saved { pixels: List<u8> }
+
+fn saved(rows: [Row]) -> Saved {
+  var file = List<u8>()
+  write_ppm(rows, part => file.extend(part))
+  (_, some(pixels)) = file.cut_bytes("\n255\n") else panic("a PPM file has a header")
+  Saved { pixels }
+}
+
+fn Saved.at(self, x: Int, y: Int) -> [u8] { @pixels[3 * (y * 768 + x)..][..3] }
+
+// The program's formula is a fit to Planck's law, so a channel may be one level off.
+fn is_black_body(pixel: [u8], kelvin: InRange) -> Bool {
+  (_, levels) = black_body.first_where(entry => entry.0 == kelvin) else panic("not in the table")
+  [0, 1, 2].all(channel => (Int(pixel[channel]) - levels[channel]).abs() <= 1)
+}
+
+test "a swatch has a black body's red, green and blue" {
+  (kelvin, _) = black_body[each(0..black_body.size)]
+  sheet = saved([row_of(kelvin, [])])
+  expect [16, 383, 384, 751].all(x => is_black_body(sheet.at(x, 80), kelvin))
+}
+
+test "each row's swatches have a black body's colors, before and after its gels" {
+  warm = Gel { name: "Warm", shift: 300, transmission: 0.5 }
+  sheet = saved([row_of(3_200, [full_blue]), row_of(5_000, [warm])])
+  expect is_black_body(sheet.at(383, 80), 3_200) and is_black_body(sheet.at(384, 80), 5_682)
+
+  y = 236 + 80
+  expect is_black_body(sheet.at(383, y), 5_000) and is_black_body(sheet.at(384, y), 2_000)
+}
