@@ -6,14 +6,19 @@ test "pixels are sRGB bytes, in rows from the top" {
   expect picture.bytes == [0, 0, 0, 0xff, 0x80, 0x20, 0, 0, 0, 0, 0, 0]
 }
 
-test "writes letters side by side" {
-  var picture = Picture(12, 7, black)
-  picture.write("L1", left: 1, top: 0, scale: 1, color: white)
-  rows = picture.bytes.chunks(3 * 12).map(row => {
+// What's written at `left`, with a # for each lit pixel.
+fn written(text: Str, left: Size, width: Size) -> Text {
+  var picture = Picture(width, 7, black)
+  picture.write(text, left, top: 0, scale: 1, color: white)
+  rows = picture.bytes.chunks(3 * width).map(row => {
     row.chunks(3).map(pixel => if pixel[0] == 255 { "#" } else { "." }).join("")
   })
 
-  expect rows.join("\n") == """
+  rows.join("\n")
+}
+
+test "writes letters side by side" {
+  expect written("L1", left: 1, width: 12) == """
     .#.......#..
     .#......##..
     .#.......#..
@@ -21,5 +26,29 @@ test "writes letters side by side" {
     .#.......#..
     .#.......#..
     .#####..###.
+    """
+}
+
+// The sheet's tests read its labels by the font, so they wouldn't notice two glyphs that were
+// swapped.
+test "the digits and the titles look like what they say" {
+  expect written("0123456789,.%+-", left: 0, width: 89) == """
+    .###....#....###...###.....#..#####...##..#####..###...###..............##...............
+    #...#..##...#...#.#...#...##..#......#........#.#...#.#...#.............##..#...#........
+    #..##...#.......#.....#..#.#..####..#........#..#...#.#...#................#....#........
+    #.#.#...#......#....##..#..#......#.####....#....###...####...............#...#####.#####
+    ##..#...#.....#.......#.#####.....#.#...#..#....#...#.....#..##..........#......#........
+    #...#...#....#....#...#....#..#...#.#...#..#....#...#....#....#....##...#..##...#........
+    .###...###..#####..###.....#...###...###...#.....###...##....#.....##......##............
+    """
+
+  expect written("Before After K", left: 0, width: 83) == """
+    ####..#####.#####..###..####..#####........###..#####.#####.#####.####........#...#
+    #...#.#.....#.....#...#.#...#.#...........#...#.#.......#...#.....#...#.......#..#.
+    #...#.#.....#.....#...#.#...#.#...........#...#.#.......#...#.....#...#.......#.#..
+    ####..####..####..#...#.####..####........#####.####....#...####..####........##...
+    #...#.#.....#.....#...#.#.#...#...........#...#.#.......#...#.....#.#.........#.#..
+    #...#.#.....#.....#...#.#..#..#...........#...#.#.......#...#.....#..#........#..#.
+    ####..#####.#......###..#...#.#####.......#...#.#.......#...#####.#...#.......#...#
     """
 }

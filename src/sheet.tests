@@ -99,3 +99,75 @@ test "each row's swatches have a black body's colors, before and after its gels"
   y = 236 + 80
   expect is_black_body(sheet.at(383, y), 5_000) and is_black_body(sheet.at(384, y), 2_000)
 }
+
+const alphabet = " ABCDEFGHIJKLMNOPQRSTUVWXYZ0123456789.,+-/%"
+
+// Reads a line of a swatch's width, whose dots are squares of `scale` pixels. A dot is ink if all
+// of its pixels stand out from the paper on the line's left. Anything but a whole letter reads as
+// ~.
+fn Saved.line(self, left: Int, top: Int, scale: Int) -> Text {
+  paper = @at(left - 1, top)
+  glyphs = font.glyphs_of(alphabet)
+  var text = ""
+  for letter_left in left..left + 352 - 5 * scale by 6 * scale {
+    shape = List.filled_by(7, row => {
+      List
+        .filled_by(5, column => @dot(letter_left + column * scale, top + row * scale, scale, paper))
+        .join("")
+    })
+
+    text.add(if glyphs.find(shape) is some(at) { alphabet[at..at + 1] } else { "~" })
+  }
+
+  text.trim_end()
+}
+
+fn Saved.dot(self, left: Int, top: Int, scale: Int, paper: [u8]) -> Text {
+  var inked = 0
+  for y in top..top + scale {
+    for x in left..left + scale {
+      if (Int(@at(x, y)[0]) - Int(paper[0])).abs() > 100 { inked += 1 }
+    }
+  }
+
+  if inked == 0 { "." } else if inked == scale * scale { "#" } else { "~" }
+}
+
+// The title, the temperature and the caption of the swatch whose corner is at `left` and `top`.
+fn Saved.labels(self, left: Int, top: Int, caption_lines: Size) -> List<Text> {
+  var lines: List<Text> = [@line(left + 16, top + 16, 2), @line(left + 16, top + 100, 4)]
+  for at in 0..caption_lines { lines.push(@line(left + 16, top + 168 + 22 * at, 2)) }
+  lines
+}
+
+test "each swatch is labeled with its title, its temperature and its own gels" {
+  orange = Gel { name: "1/8 CTO", shift: 26, transmission: 0.85 }
+  tall = row_of(20_000, [orange, Gel { ..orange, name: "Quite a long name of a gel" }, orange])
+  sheet = saved([tall, row_of(3_200, [full_blue]), row_of(1_000, [])])
+  expect sheet.labels(16, 16, 3) == ["BEFORE", "20,000 K", "BARE LAMP", "", ""]
+  expect sheet.labels(384, 16, 3) == [
+    "AFTER",
+    "7,813 K",
+    "2 X 1/8 CTO, QUITE A LONG",
+    "NAME OF A GEL",
+    "+78 MIREDS, PASSES 61.41%",
+  ]
+
+  second = 16 + 258
+  expect sheet.labels(16, second, 2) == ["BEFORE", "3,200 K", "BARE LAMP", ""]
+  expect sheet.labels(384, second, 2) == ["AFTER", "5,682 K", "FULL CTB", "-137 MIREDS, PASSES 34%"]
+
+  third = second + 236
+  expect sheet.labels(16, third, 2) == ["BEFORE", "1,000 K", "BARE LAMP", ""]
+  expect sheet.labels(384, third, 2) == ["AFTER", "1,000 K", "NO GELS", "0 MIREDS, PASSES 100%"]
+}
+
+type Mireds = Int where 50 <= it <= 1_000
+
+test "any two temperatures can be read off their swatches" (lamp: InRange, mireds: Mireds) {
+  shift = mireds - (2_000_000 + lamp) / (2 * lamp)
+  after = if shift == 0 { lamp } else { (2_000_000 + mireds) / (2 * mireds) }
+  sheet = saved([row_of(lamp, [Gel { name: "G", shift, transmission: 1 }])])
+  expect sheet.labels(16, 16, 0) == ["BEFORE", "{lamp / 1_000},{(lamp % 1_000).zero_pad(3)} K"]
+  expect sheet.labels(384, 16, 0) == ["AFTER", "{after / 1_000},{(after % 1_000).zero_pad(3)} K"]
+}
