@@ -1,5 +1,5 @@
 // How numbers are written for people.
-import printf
+import ./ratio { Figure, Ratio }
 
 pub fn signed(n: Int) -> Text {
   if n > 0 { "+{n}" } else { "{n}" }
@@ -7,19 +7,26 @@ pub fn signed(n: Int) -> Text {
 
 pub fn kelvin(n: Int) -> Text { "{n.with_commas()} K" }
 
-// A measurement, which is finite and not negative, to four significant digits or a whole number.
-pub fn measured(x: F64) -> Text {
-  if 1e3 <= x < 1e15 { x.to_fixed(0) } else { printf.format_double(x, 'g', 4) }
+// Writes every digit but the zeros at the end of a fraction, with an exponent if the figure is very
+// large or below 0.0001. Nothing is rounded here.
+pub fn written(figure: Figure) -> Text {
+  digits = "{figure.digits}"
+  magnitude = figure.exponent + digits.size - 1
+  if figure.exponent <= 0 and magnitude >= -4 { return with_point(figure.digits, -figure.exponent) }
+
+  sign = if magnitude < 0 { "-" } else { "+" }
+  "{with_point(figure.digits, digits.size - 1)}e{sign}{magnitude.abs().zero_pad(2)}"
 }
+
+fn with_point(digits: Int, places: Int) -> Text {
+  if places == 0 { return "{digits}" }
+  if digits % 10 == 0 { return with_point(digits / 10, places - 1) }
+
+  padded = digits.zero_pad(places + 1)
+  "{padded[..padded.size - places]}.{padded[padded.size - places..]}"
+}
+
+// A measurement, which is finite and not negative, to four significant digits or a whole number.
+pub fn measured(x: F64) -> Text { written(Ratio.of_float(x).figure()) }
 
 pub fn percent(fraction: F64) -> Text { "{measured(fraction * 100)}%" }
-
-test "a shift has its sign" {
-  expect [26, 0, -18].map(n => signed(n)) == ["+26", "0", "-18"]
-}
-
-test "a measurement keeps four digits, or all of its whole ones" {
-  expect [0.0, 2.5, 10.76391, 999.96, 123456.7, 0.0012344, 1e-9, 1e20].map(x => measured(x))
-    == ["0", "2.5", "10.76", "1000", "123457", "0.001234", "1e-09", "1e+20"]
-  expect percent(0.55) == "55%"
-}

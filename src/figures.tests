@@ -1,0 +1,33 @@
+import printf
+
+test "a shift has its sign" {
+  expect [26, 0, -18].map(n => signed(n)) == ["+26", "0", "-18"]
+}
+
+test "a measurement keeps four digits, or all of its whole ones" {
+  expect [0.0, 2.5, 10.76391, 999.96, 123456.7, 0.0012344, 1e-9, 1e20].map(x => measured(x))
+    == ["0", "2.5", "10.76", "1000", "123457", "0.001234", "1e-09", "1e+20"]
+  expect percent(0.55) == "55%"
+}
+
+test "a half rounds up, whichever side of it the nearest float is on" {
+  expect [1.5625, 1.0005, 2.0005, 1000.5, 1.2345e20].map(x => measured(x))
+    == ["1.563", "1.001", "2.001", "1001", "1.235e+20"]
+}
+
+test "an exponent is written below 0.0001, and from 10^15 up" {
+  expect [0.0001, 0.000099996, 0.00009999, 999999999999999.0, 1e15, 9.9996e20].map(x => measured(x))
+    == ["0.0001", "0.0001", "9.999e-05", "999999999999999", "1e+15", "1e+21"]
+  expect measured(F64.max_value()) == "1.798e+308"
+}
+
+type Digits = Int where 0 <= it <= 9_999_999
+
+// A last digit of 1 keeps the number off the halves, which printf rounds in its own way.
+test "a measurement is written as C's printf writes it" (digits: Digits, exponent: i8) {
+  for power in [Int(exponent), Int(exponent) % 16] {
+    x = F64.from_decimal(10 * digits + 1, power)
+    expect measured(x)
+      == if 1e3 <= x < 1e15 { x.to_fixed(0) } else { printf.format_double(x, 'g', 4) }
+  }
+}
