@@ -1,5 +1,6 @@
 // How numbers are written for people.
 import ./ratio { Figure, Ratio }
+import ./stack { Share }
 
 pub fn signed(n: Int) -> Text {
   if n > 0 { "+{n}" } else { "{n}" }
@@ -29,4 +30,4 @@ fn with_point(digits: Int, places: Int) -> Text {
 // A measurement, which is finite and not negative, to four significant digits or a whole number.
 pub fn measured(x: F64) -> Text { written(Ratio.of_float(x).figure()) }
 
-pub fn percent(fraction: F64) -> Text { "{measured(fraction * 100)}%" }
+pub fn percent(share: Share) -> Text { "{written(share.percent())}%" }

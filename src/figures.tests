@@ -1,4 +1,5 @@
 import printf
+import ./stack { Gel, Transmission, share_passed }
 
 test "a shift has its sign" {
   expect [26, 0, -18].map(n => signed(n)) == ["+26", "0", "-18"]
@@ -7,7 +8,22 @@ test "a shift has its sign" {
 test "a measurement keeps four digits, or all of its whole ones" {
   expect [0.0, 2.5, 10.76391, 999.96, 123456.7, 0.0012344, 1e-9, 1e20].map(x => measured(x))
     == ["0", "2.5", "10.76", "1000", "123457", "0.001234", "1e-09", "1e+20"]
-  expect percent(0.55) == "55%"
+}
+
+fn percent_of(transmissions: [Transmission]) -> Text {
+  percent(share_passed(transmissions.map(transmission => Gel { name: "", shift: 0, transmission })))
+}
+
+test "a percentage is the exact product, rounded once" {
+  expect percent_of([0.55]) == "55%"
+  expect percent_of([0.55, 0.55, 0.5]) == "15.13%"       // 15.125
+  expect percent_of([0.85, 0.85, 0.34]) == "24.57%"      // 24.565
+  expect percent_of([0.123449999999999999]) == "12.34%"  // Its nearest float is 0.12345's.
+}
+
+test "only a stack that passes no light is shown as 0%" {
+  expect percent_of([0.5, 0]) == "0%"
+  expect percent_of(List.filled(400, Transmission(0.1))) == "1e-398%"
 }
 
 test "a half rounds up, whichever side of it the nearest float is on" {

@@ -5,6 +5,12 @@ import big
 pub type Ratio { pub readonly top: big.Integer, pub readonly bottom: big.Integer }
   claim @top.value() >= 0 and @bottom.value() > 0
 
+pub fn Ratio.whole(n: Size) -> Ratio {
+  claim result.top.value() == n and result.bottom.value() == 1
+
+  Ratio { top: big.Integer.from_int(n), bottom: big.Integer.from_int(1) }
+}
+
 // The decimal that a float prints as, so 0.1 is a tenth, and an amount stays what the user typed.
 pub fn Ratio.of_float(x: F64) -> Ratio {
   claim x.decimal_digits() is some((digits, exponent))
@@ -14,6 +20,16 @@ pub fn Ratio.of_float(x: F64) -> Ratio {
   (digits, exponent) = x.decimal_digits() else panic("a measurement is finite")
   if digits < 0 { panic("a measurement isn't negative") }
   Ratio { top: big.Integer.from_int(digits), bottom: big.Integer.from_int(1) }.in_units(-exponent)
+}
+
+// Multiplies by `top` / `bottom`.
+pub fn Ratio.times(self, top: big.Integer, bottom: big.Integer) -> Ratio {
+  proved require top.value() >= 0 and bottom.value() > 0
+
+  claim result.top.value() == @top.value() * top.value()
+  claim result.bottom.value() == @bottom.value() * bottom.value()
+
+  Ratio { top: @top.mul(top), bottom: @bottom.mul(bottom) }
 }
 
 // 10 to the power `n`, or 1 if `n` is negative. So 10^n is ten_to(n) / ten_to(-n), for any `n`.

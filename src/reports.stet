@@ -1,12 +1,12 @@
 // The text that each command prints.
 import unicode
-import ./figures { kelvin, measured, percent, signed }
+import ./figures { kelvin, measured, percent, signed, written }
 import ./light { Amount, Throw }
 import ./search { Match }
 import ./stack { Gel, share_passed, total_shift }
 import ./temperature { InRange, Kelvin, to_mireds }
 
-fn passes(gels: [Gel]) -> Text { percent(share_passed(gels).to_float()) }
+fn passes(gels: [Gel]) -> Text { percent(share_passed(gels)) }
 
 pub fn gel_table(gels: [Gel]) -> Text {
   var rows: List<List<Text>> = [["Gel", "Shift", "Passes"]]
@@ -56,7 +56,7 @@ pub fn match_table(lamp: Kelvin, target: InRange, matches: [Match]) -> Text {
 
 // The same output in each unit, from the bare lamp and through its gels.
 pub fn light_table(amounts: [Amount], throw: Throw?, gels: [Gel]) -> Text {
-  share = share_passed(gels).to_float()
+  share = share_passed(gels)
   var rows: List<List<Text>> = [["", "Bare"]]
   for amount in amounts { rows.push([amount.unit.label, measured(amount.value)]) }
 
@@ -64,7 +64,7 @@ pub fn light_table(amounts: [Amount], throw: Throw?, gels: [Gel]) -> Text {
   if not gels.is_empty() {
     heading += "The gels ({stack_name(gels)}) pass {percent(share)} of the light.\n"
     rows[0].push("Gelled")
-    for at, amount in amounts { rows[at + 1].push(measured(amount.value * share)) }
+    for at, amount in amounts { rows[at + 1].push(written(share.of_amount(amount.value))) }
   }
 
   heading + unicode.format_table(rows, [:left, :right, :right])

@@ -1,4 +1,4 @@
-import ./stack { Shift, Transmission, kelvin_through, share_passed, total_shift }
+import ./stack { Shift, Transmission, kelvin_through, total_shift }
 
 fn gel(name: Str, shift: Shift, transmission: Transmission = 0.5) -> Gel {
   Gel { name, shift, transmission }
@@ -39,6 +39,12 @@ type SmallShift = Int where -300 <= it <= 300
 type Eighths = Int where 0 <= it <= 8  // Floats multiply these exactly.
 type Lamp = Int where 800 <= it <= 30_000
 
+fn light_of(stack: [Gel]) -> F64 {
+  var light = 1.0
+  for sheet in stack { light *= F64(sheet.transmission) }
+  light
+}
+
 // Every stack of up to four sheets of each gel.
 fn small_stacks(gels: [Gel]) -> List<List<Gel>> {
   var stacks: List<List<Gel>> = [[]]
@@ -76,7 +82,7 @@ test "no small stack beats the matches" (
     if kelvin_through(lamp, other) is none { continue }
 
     rival = matches.first_where(found => found.stack.size <= other.size) else panic("none as small")
-    expect (rival.miss.abs(), rival.stack.size, -share_passed(rival.stack).to_float())
-      <= ((total_shift(other) - wanted).abs(), other.size, -share_passed(other).to_float())
+    expect (rival.miss.abs(), rival.stack.size, -light_of(rival.stack))
+      <= ((total_shift(other) - wanted).abs(), other.size, -light_of(other))
   }
 }

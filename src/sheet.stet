@@ -6,7 +6,7 @@ import ./font
 import ./lamp_color
 import ./picture { Area, Picture, letter_pitch, ppm_header }
 import ./reports
-import ./stack { Gel, kelvin_through, share_passed, total_shift }
+import ./stack { Gel, Share, kelvin_through, share_passed, total_shift }
 import ./temperature { InRange }
 
 pub type Row { before: InRange, gels: List<Gel>, after: InRange }
@@ -49,7 +49,7 @@ pub fn write_ppm<E>(rows: [Row], add: fn([u8]) fails E) {
 // The lines below the "after" swatch.
 fn caption(row: Row) -> List<Text> {
   shift = figures.signed(total_shift(row.gels))
-  share = figures.percent(share_passed(row.gels).to_float())
+  share = figures.percent(share_passed(row.gels))
   wrap(reports.stack_name(row.gels)) + wrap("{shift} mireds, passes {share}")
 }
 
@@ -70,15 +70,15 @@ fn draw_row(row: Row) -> Picture {
   lines = caption(row)
   var picture = Picture(width, row_height(lines), background)
   middle = margin + swatch_width
-  draw_swatch(edit picture, margin, "Before", row.before, 1)
-  draw_swatch(edit picture, middle, "After", row.after, share_passed(row.gels).to_float())
+  draw_swatch(edit picture, margin, "Before", row.before, share_passed([]))
+  draw_swatch(edit picture, middle, "After", row.after, share_passed(row.gels))
   draw_caption(edit picture, margin, ["Bare lamp"])
   draw_caption(edit picture, middle, lines)
   picture
 }
 
 // Dimming a swatch would make orange look brown, so a bar below it shows the light that's left.
-fn draw_swatch(edit picture: Picture, left: Int, title: Str, kelvin: InRange, share: F64) {
+fn draw_swatch(edit picture: Picture, left: Int, title: Str, kelvin: InRange, share: Share) {
   color = lamp_color.of(kelvin)
   picture.fill(Area { left, top: margin, width: swatch_width, height: swatch_height }, color)
   picture.write(title, left + margin, 2 * margin, small_type, background)
@@ -86,9 +86,8 @@ fn draw_swatch(edit picture: Picture, left: Int, title: Str, kelvin: InRange, sh
   picture.write(figures.kelvin(kelvin), left + margin, kelvin_top, large_type, background)
 
   bar = Area { left: left + margin, top: bar_top, width: bar_width, height: bar_height }
-  lit = (share * F64(bar_width)).round().to_int() else panic("a share is from 0 to 1")
   picture.fill(bar, empty_bar)
-  picture.fill(Area { ..bar, width: lit }, light_ink)
+  picture.fill(Area { ..bar, width: share.of_bar(bar_width) }, light_ink)
 }
 
 fn draw_caption(edit picture: Picture, left: Int, lines: [Text]) {

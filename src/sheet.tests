@@ -171,3 +171,22 @@ test "any two temperatures can be read off their swatches" (lamp: InRange, mired
   expect sheet.labels(16, 16, 0) == ["BEFORE", "{lamp / 1_000},{(lamp % 1_000).zero_pad(3)} K"]
   expect sheet.labels(384, 16, 0) == ["AFTER", "{after / 1_000},{(after % 1_000).zero_pad(3)} K"]
 }
+
+type Hundredths = Int where 0 <= it <= 100
+
+fn passing(hundredths: Hundredths) -> Gel {
+  transmission = stack.Transmission.of(stack.Fraction.units(hundredths * 10_000_000_000_000_000))
+  Gel { name: "G", shift: 0, transmission: transmission else panic("at most 1") }
+}
+
+test "the left bar is full, and the right one is lit by the gels' product" (
+  first: Hundredths,
+  second: Hundredths,
+) {
+  sheet = saved([row_of(3_200, [passing(first), passing(second)])])
+  lit = (336 * first * second + 5_000) / 10_000
+  for x in 0..336 {
+    expect sheet.at(32 + x, 170)[0] == 0xdd
+    expect sheet.at(400 + x, 170)[0] == if x < lit { 0xdd } else { 0x44 }
+  }
+}

@@ -1,5 +1,6 @@
 // Gels, and what a stack of them does to a lamp's color and light.
 import big
+import ./ratio { Figure, Ratio, is_nearest_whole, is_rounded, ten_to }
 import ./temperature { InRange, Kelvin }
 
 // Whole mireds, which are positive for a gel that warms. No two temperatures are further apart than
@@ -30,6 +31,8 @@ pub fn kelvin_through(lamp: Kelvin, stack: [Gel]) -> InRange? {
 // The share of a lamp's light that a stack passes. It's an exact fraction, since rounding after
 // each gel would make it depend on their order.
 pub type Share { passed: big.Integer, whole: big.Integer }
+  // A stack never makes light.
+  claim 0 <= @passed.value() <= @whole.value() and @whole.value() > 0
 
 spec fn product(factors: [Int]) -> Int {
   last = factors.last() else return 1
@@ -40,8 +43,7 @@ pub fn share_passed(stack: [Gel]) -> Share {
   claim result.passed.value() == product(stack.map(gel => gel.transmission.units))
   claim result.whole.value() == product(stack.map(_ => all_light))
 
-  // A stack never makes light, or passes more of it than any one of its gels.
-  claim 0 <= result.passed.value() <= result.whole.value() and result.whole.value() > 0
+  // A stack never passes more light than any one of its gels.
   claim every gel in stack {
     result.passed.value() * all_light <= gel.transmission.units * result.whole.value()
   }
@@ -60,9 +62,30 @@ pub fn share_passed(stack: [Gel]) -> Share {
   Share { passed, whole }
 }
 
-// The nearest float, from 0 to 1.
-pub fn Share.to_float(self) -> F64 {
-  @passed.divide_to_float(@whole) else panic("a share is from 0 to 1")
+pub fn Share.percent(self) -> Figure {
+  claim is_rounded(result, 100 * @passed.value(), @whole.value())
+
+  Ratio.whole(100).times(@passed, @whole).figure()
+}
+
+// What's left of an amount of light, in any unit.
+pub fn Share.of_amount(self, bare: F64) -> Figure {
+  claim bare.decimal_digits() is some((digits, exponent))
+    and is_rounded(
+      result,
+      digits * ten_to(exponent) * @passed.value(),
+      ten_to(-exponent) * @whole.value(),
+    )
+
+  Ratio.of_float(bare).times(@passed, @whole).figure()
+}
+
+// How many of a bar's pixels are lit.
+pub fn Share.of_bar(self, pixels: Size) -> Int {
+  claim is_nearest_whole(result, pixels * @passed.value(), @whole.value())
+  claim 0 <= result <= pixels
+
+  Ratio.whole(pixels).times(@passed, @whole).nearest_whole()
 }
 
 pub proof fn order_leaves_color_alone(lamp: Kelvin, a: [Gel], b: [Gel]) {

@@ -4,6 +4,8 @@ const full_blue = Gel { name: "Full CTB", shift: -137, transmission: 0.34 }
 const half_orange = Gel { name: "1/2 CTO", shift: 109, transmission: 0.71 }
 const blackout = Gel { name: "Blackout", shift: 0, transmission: 0 }
 
+fn value_of(figure: Figure) -> F64 { F64.from_decimal(figure.digits, figure.exponent) }
+
 test "shifts add up in mireds" {
   expect total_shift([full_blue, half_orange, full_blue]) == -165
   expect kelvin_through(3_200, [full_blue]) == 5_682
@@ -16,9 +18,9 @@ test "only the whole stack's result has to be in range" {
 }
 
 test "transmissions multiply" {
-  expect share_passed([]).to_float() == 1
-  expect share_passed([full_blue, half_orange]).to_float() == 0.2414
-  expect share_passed([full_blue, blackout]).to_float() == 0
+  expect value_of(share_passed([]).percent()) == 100
+  expect value_of(share_passed([full_blue, half_orange]).percent()) == 24.14
+  expect value_of(share_passed([full_blue, blackout]).percent()) == 0
 }
 
 test "a shuffled stack gives the same color and light" (
@@ -29,11 +31,18 @@ test "a shuffled stack gives the same color and light" (
   var shuffled = copy stack, rng = random.new(seed)
   rng.shuffle(edit shuffled)
   expect kelvin_through(lamp, shuffled) == kelvin_through(lamp, stack)
-  expect share_passed(shuffled).to_float() == share_passed(stack).to_float()
+  expect share_passed(shuffled) == share_passed(stack)
 }
 
-test "as a float too, a stack passes no more than any of its gels" (stack: List<Gel>) {
-  share = share_passed(stack).to_float()
-  expect 0 <= share <= 1
-  expect stack.all(gel => share <= share_passed([gel]).to_float())
+test "as it's printed too, a stack passes no more than any of its gels" (stack: List<Gel>) {
+  percent = value_of(share_passed(stack).percent())
+  expect 0 <= percent <= 100
+  expect stack.all(gel => percent <= value_of(share_passed([gel]).percent()))
+}
+
+test "what's left of an amount is rounded once, from the amount as it was typed" {
+  half = share_passed([Gel { ..blackout, transmission: 0.5 }])
+  expect half.of_amount(2.001) == Figure { digits: 1_001, exponent: -3 }  // 1.0005
+  expect half.of_amount(24_691) == Figure { digits: 12_346, exponent: 0 }
+  expect share_passed([blackout]).of_amount(1e300) == Figure { digits: 0, exponent: 0 }
 }
