@@ -1,6 +1,6 @@
 // Gels, and what a stack of them does to a lamp's color and light.
 import big
-import ./ratio { Figure, Ratio, is_nearest_whole, is_rounded, ten_to }
+import ./ratio { Figure, Ratio, is_at_most, is_nearest_whole, is_rounded, ten_to }
 import ./temperature { InRange, Kelvin }
 
 // Whole mireds, which are positive for a gel that warms. No two temperatures are further apart than
@@ -102,6 +102,44 @@ pub proof fn order_leaves_light_alone(a: [Gel], b: [Gel]) {
   claim share_passed(a).whole.value() == share_passed(b).whole.value()
 
   product_ignores_order(a.map(gel => gel.transmission.units), b.map(gel => gel.transmission.units))
+}
+
+// Rounding never shows a stack as passing more than one of its gels does.
+pub proof fn percent_is_at_most_each_gels(stack: [Gel], gel: Gel) {
+  require stack.has(gel)
+  require share_passed(stack) returns _, share_passed(stack).percent() returns _
+  require share_passed([gel]) returns _, share_passed([gel]).percent() returns _
+
+  claim is_at_most(share_passed(stack).percent(), share_passed([gel]).percent())
+
+  (all, one) = (share_passed(stack), share_passed([gel]))
+  prove one.passed.value() == gel.transmission.units and one.whole.value() == all_light
+  ratio.rounding_keeps_order(
+    all.percent(),
+    100 * all.passed.value(),
+    all.whole.value(),
+    one.percent(),
+    100 * one.passed.value(),
+    one.whole.value(),
+  )
+}
+
+// Nor does it show more light through gels than from the bare lamp.
+pub proof fn gelled_is_at_most_bare(share: Share, amount: F64) {
+  require share.of_amount(amount) returns _
+  require Ratio.of_float(amount) returns _, Ratio.of_float(amount).figure() returns _
+
+  claim is_at_most(share.of_amount(amount), Ratio.of_float(amount).figure())
+
+  bare = Ratio.of_float(amount)
+  ratio.rounding_keeps_order(
+    share.of_amount(amount),
+    bare.top.value() * share.passed.value(),
+    bare.bottom.value() * share.whole.value(),
+    bare.figure(),
+    bare.top.value(),
+    bare.bottom.value(),
+  )
 }
 
 proof fn product_ignores_order(a: [Int], b: [Int]) {
