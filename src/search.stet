@@ -1,16 +1,23 @@
 // Finds the stacks that bring a lamp nearest a target.
 //
-// A stack's color depends only on its total shift, so the search keeps one best way to reach each
-// total, and never lists the stacks themselves.
+// A stack's color depends only on its total shift, so the search finds the fewest sheets for each
+// total, and only builds stacks for the totals that it lists.
+import big
 import ./stack { Gel, kelvin_through }
 import ./temperature { InRange, Kelvin, to_mireds }
 
 // A stack and its result, which is `miss` mireds warmer than the target.
 pub data Match { stack: List<Gel>, kelvin: InRange, miss: Int }
 
-// The best way to reach a total shift. `last` is the position in the gel list of its last sheet.
-// `light` is its approximate transmission, which only breaks ties.
-data Route { sheets: Int, last: Int, light: F64 }
+// The fewest sheets that reach each total shift.
+type Routes = Map<Int, Int>
+
+// A stack that's being built, as positions in the gel list, and the product of its transmissions'
+// units. That's exact, since floats can't tell the light of close or very dark stacks apart.
+data Pile { picks: List<Int>, light: big.Integer }
+
+// Equally thick piles, by the shift that each has yet to make.
+type Piles = Map<Int, Pile>
 
 // The totals that the search visits.
 data Window { low: Int, high: Int }
@@ -47,14 +54,12 @@ pub fn nearest_stacks(gels: [Gel], lamp: Kelvin, target: InRange) -> List<Match>
   // So the first is the nearest of all.
   claim every found in result { result[0].miss.abs() <= found.miss.abs() }
 
-  window = window_for(gels, lamp)
-  routes = find_routes(gels, window)
+  choices = brightest_of_each_shift(gels)
+  window = window_for(choices, lamp)
+  routes = find_routes(choices, window)
   wanted = to_mireds(target) - to_mireds(lamp)
   var totals = routes.keys().filter(total => temperature.shifted(lamp, total) is not none)
-
-  // Sorts are stable, so the first one breaks the second's ties.
-  totals.sort_by(total => -routes[total].light)
-  totals.sort_by(total => ((total - wanted).abs(), routes[total].sheets))
+  totals.sort_by(total => ((total - wanted).abs(), routes[total]))
 
   prove every i in 0..totals.size {
     every j in i..totals.size { (totals[i] - wanted).abs() <= (totals[j] - wanted).abs() }
@@ -75,25 +80,42 @@ pub fn nearest_stacks(gels: [Gel], lamp: Kelvin, target: InRange) -> List<Match>
 
     invariant every done in totals[..at] {
       any found in matches {
-        found.stack.size <= routes[done].sheets and found.miss.abs() <= (done - wanted).abs()
+        found.stack.size <= routes[done] and found.miss.abs() <= (done - wanted).abs()
       }
     }
 
-    if matches.last() is some(nearer) and nearer.stack.size <= routes[total].sheets { continue }
+    if matches.last() is some(nearer) and nearer.stack.size <= routes[total] { continue }
 
-    kelvin = temperature.shifted(lamp, total) else panic("only totals in range were kept")
-    matches.push(Match { stack: stack_for(gels, routes, total), kelvin, miss: total - wanted })
+    matches.push(best_match(choices, routes, lamp, wanted, total))
   }
 
   prove every other: List<Gel> {
     if is_cut_from(other, gels) and kelvin_through(lamp, other) is not none {
-      totals.has(shift_of(other)) and routes[shift_of(other)].sheets <= other.size
+      totals.has(shift_of(other)) and routes[shift_of(other)] <= other.size
     }
   } by {
-    has_route(gels, window, routes, other)
+    has_route(choices, window, routes, other)
   }
 
   matches
+}
+
+// Of gels with one shift, only the one that passes the most light is ever worth using.
+fn brightest_of_each_shift(gels: [Gel]) -> List<Gel> {
+  claim is_cut_from(result, gels) and can_replace(result, gels)
+
+  var by_shift = Map<Int, Gel>()
+  for at, gel in gels {
+    invariant every shift, kept in by_shift { gels.has(kept) and kept.shift == shift }
+    invariant every done in gels[..at] {
+      by_shift.has(done.shift) and is_as_good(by_shift[done.shift], done)
+    }
+
+    if by_shift.get(gel.shift) is some(kept) and kept.transmission >= gel.transmission { continue }
+    by_shift[gel.shift] = gel
+  }
+
+  by_shift.values()
 }
 
 // Covers every total whose result is in range, and the strongest gel's shift to each side of 0. A
@@ -111,27 +133,27 @@ fn window_for(gels: [Gel], lamp: Kelvin) -> Window {
 }
 
 // Searches breadth first, so each total is reached with the fewest sheets.
-fn find_routes(gels: [Gel], window: Window) -> Map<Int, Route> {
+fn find_routes(gels: [Gel], window: Window) -> Routes {
   claim leads_back(result, gels)
   claim every from, _ in result { is_explored(result, from, gels, window) }
 
-  var routes = Map<Int, Route>(), frontier: List<Int> = [0], sheets = 0
-  routes[0] = Route { sheets: 0, last: 0, light: 1 }
+  var routes = Routes(), frontier: List<Int> = [0], sheets = 0
+  routes[0] = 0
   while not frontier.is_empty() {
     invariant sheets >= 0 and leads_back(routes, gels)
-    invariant every total in frontier { routes.has(total) and routes[total].sheets == sheets }
-    invariant every total, route in routes {
-      route.sheets <= sheets and (frontier.has(total) or is_explored(routes, total, gels, window))
+    invariant every total in frontier { routes.has(total) and routes[total] == sheets }
+    invariant every total, fewest in routes {
+      fewest <= sheets and (frontier.has(total) or is_explored(routes, total, gels, window))
     }
 
     sheets += 1
     var next = List<Int>()
     for at, from in frontier {
       invariant leads_back(routes, gels)
-      invariant every total in frontier { routes.has(total) and routes[total].sheets == sheets - 1 }
-      invariant every total in next { routes.has(total) and routes[total].sheets == sheets }
-      invariant every total, route in routes {
-        route.sheets <= sheets
+      invariant every total in frontier { routes.has(total) and routes[total] == sheets - 1 }
+      invariant every total in next { routes.has(total) and routes[total] == sheets }
+      invariant every total, fewest in routes {
+        fewest <= sheets
           and (frontier[at..].has(total)
             or next.has(total)
             or is_explored(routes, total, gels, window))
@@ -148,63 +170,188 @@ fn find_routes(gels: [Gel], window: Window) -> Map<Int, Route> {
 
 // Tries each gel on top of the route to `from`, and adds the totals that are new to `found`.
 fn extend_route(
-  edit routes: Map<Int, Route>,
+  edit routes: Routes,
   edit found: List<Int>,
   from: Int,
   gels: [Gel],
   window: Window,
 ) {
   proved require routes.has(from) and leads_back(routes, gels)
-  proved require every _, route in routes { route.sheets <= routes[from].sheets + 1 }
+  proved require every _, fewest in routes { fewest <= routes[from] + 1 }
 
   claim leads_back(routes, gels) and is_explored(routes, from, gels, window)
   claim every total, _ in old routes {
     if is_explored(old routes, total, gels, window) { is_explored(routes, total, gels, window) }
   }
 
-  claim has_grown(old routes, routes, old found, found, (old routes)[from].sheets + 1)
+  claim has_grown(old routes, routes, old found, found, (old routes)[from] + 1)
 
-  sheets = routes[from].sheets + 1
-  light = routes[from].light
-  for last, gel in gels {
-    invariant leads_back(routes, gels) and is_explored(routes, from, gels[..last], window)
+  sheets = routes[from] + 1
+  for at, gel in gels {
+    invariant leads_back(routes, gels) and is_explored(routes, from, gels[..at], window)
     invariant has_grown(old routes, routes, old found, found, sheets)
 
     total = from + gel.shift
-    if not window.has(total) { continue }
-
-    route = Route { sheets, last, light: light * F64(gel.transmission) }
-    if routes.get(total) is some(known) {
-      if known.sheets == sheets and known.light < route.light { routes[total] = route }
-    } else {
-      routes[total] = route
+    if window.has(total) and not routes.has(total) {
+      routes[total] = sheets
       found.push(total)
     }
   }
 }
 
-// Follows a total's route back to 0, and returns its gels, with the strongest first.
-fn stack_for(gels: [Gel], routes: Map<Int, Route>, total: Int) -> List<Gel> {
+// The stack for a total, or for the one that's as far on the target's other side, if that's in
+// range, takes as few sheets and passes more light.
+fn best_match(gels: [Gel], routes: Routes, lamp: Kelvin, wanted: Int, total: Int) -> Match {
   proved require routes.has(total) and leads_back(routes, gels)
+  proved require temperature.shifted(lamp, total) is not none
 
-  claim is_cut_from(result, gels) and shift_of(result) == total
-  claim result.size == routes[total].sheets
+  claim is_cut_from(result.stack, gels) and result.stack.size == routes[total]
+  claim temperature.shifted(lamp, shift_of(result.stack)) == result.kelvin
+  claim result.miss == shift_of(result.stack) - wanted
+    and result.miss.abs() == (total - wanted).abs()
 
-  var stack = List<Gel>(), rest = total
-  while rest != 0 {
-    invariant routes.has(rest) and stack.size + routes[rest].sheets == routes[total].sheets
-    invariant is_cut_from(stack, gels) and shift_of(stack) + rest == total
-
-    gel = gels[routes[rest].last]
-    stack.push(gel)
-    rest -= gel.shift
+  var best = brightest(gels, routes, total), reached = total
+  mirror = 2 * wanted - total
+  if mirror != total
+      and routes.get(mirror) == routes[total]
+      and temperature.shifted(lamp, mirror) is not none {
+    rival = brightest(gels, routes, mirror)
+    if rival.light.compare(best.light) > 0 {
+      best = rival
+      reached = mirror
+    }
   }
 
+  prove is_pile(best, gels, reached, routes[total])
+  stack = strongest_first(best, gels)
+  kelvin = temperature.shifted(lamp, reached) else panic("only totals in range were kept")
+  Match { stack, kelvin, miss: reached - wanted }
+}
+
+fn strongest_first(pile: Pile, gels: [Gel]) -> List<Gel> {
+  proved require every at in pile.picks { 0 <= at < gels.size }
+
+  claim is_cut_from(result, gels) and result.size == pile.picks.size
+  claim shift_of(result) == shift_of(stack_of(pile, gels))
+
+  var stack = pile.picks.map(at => gels[at])
+  prove stack == stack_of(pile, gels)
   stack.sort_by(gel => -gel.shift.abs())
   stack
 }
 
+// Of the thinnest stacks with this total, the one that passes the most light. It works back from
+// the total a sheet at a time, so the long exact products are only made for the stacks in question.
+fn brightest(gels: [Gel], routes: Routes, total: Int) -> Pile {
+  proved require routes.has(total) and leads_back(routes, gels)
+
+  claim is_pile(result, gels, total, routes[total])
+
+  var piles = Piles(), left = routes[total]
+  piles[total] = Pile { picks: [], light: big.Integer.from_int(1) }
+  while left > 0 {
+    invariant left >= 0 and piles.size > 0
+    invariant every rest, pile in piles {
+      routes.get(rest) == left and is_pile(pile, gels, total - rest, routes[total] - left)
+    }
+
+    left -= 1
+    piles = add_sheet(piles, gels, routes, left)
+  }
+
+  piles[0]
+}
+
+// Puts each gel on each pile, if the rest of the shift can then be made with `left` sheets, and
+// keeps the brightest pile for each rest.
+fn add_sheet(piles: Piles, gels: [Gel], routes: Routes, left: Int) -> Piles {
+  claim every rest, pile in result {
+    routes.get(rest) == left and is_on_top(pile, rest, piles, gels)
+  }
+
+  claim every from, pile in piles { is_tried(result, from, pile, gels, routes, left) }
+
+  var thicker = Piles()
+  for from, pile in piles {
+    invariant every rest, kept in thicker {
+      routes.get(rest) == left and is_on_top(kept, rest, piles, gels)
+    }
+
+    invariant every done, under in piles {
+      _rest.has(done) or is_tried(thicker, done, under, gels, routes, left)
+    }
+
+    spec before = thicker
+    for at, gel in gels {
+      invariant every rest, kept in thicker {
+        routes.get(rest) == left and is_on_top(kept, rest, piles, gels)
+      }
+
+      invariant every rest, kept in before {
+        thicker.has(rest) and thicker[rest].light.value() >= kept.light.value()
+      }
+
+      invariant is_tried(thicker, from, pile, gels[..at], routes, left)
+
+      rest = from - gel.shift
+      if routes.get(rest) != left { continue }
+
+      light = pile.light.mul_int(gel.transmission.units)
+      if thicker.get(rest) is some(known) and known.light.compare(light) >= 0 { continue }
+      thicker[rest] = Pile { picks: pile.picks + [at], light }
+    }
+  }
+
+  thicker
+}
+
 // The rest is for proofs.
+
+spec fn stack_of(pile: Pile, gels: [Gel]) -> [Gel] {
+  pile.picks.map(at => gels.get(at) else Gel { name: "", shift: 0, transmission: 0 })
+}
+
+spec fn is_pile(pile: Pile, gels: [Gel], shift: Int, sheets: Int) -> Bool {
+  (every at in pile.picks { 0 <= at < gels.size })
+    and pile.picks.size == sheets
+    and shift_of(stack_of(pile, gels)) == shift
+}
+
+// The pile is one of `piles` with one more gel.
+spec fn is_on_top(pile: Pile, rest: Int, piles: Piles, gels: [Gel]) -> Bool {
+  pile.picks.last() is some(at)
+    and 0 <= at < gels.size
+    and piles.get(rest + gels[at].shift) is some(under)
+    and pile.picks == under.picks + [at]
+    and pile.light.value() == under.light.value() * gels[at].transmission.units
+}
+
+// For each gel that may go on the pile, `thicker` has a pile that's as bright as that would be.
+spec fn is_tried(
+  thicker: Piles,
+  from: Int,
+  pile: Pile,
+  gels: [Gel],
+  routes: Routes,
+  left: Int,
+) -> Bool {
+  every gel in gels {
+    if routes.get(from - gel.shift) == left {
+      thicker.has(from - gel.shift)
+        and thicker[from - gel.shift].light.value() >= pile.light.value() * gel.transmission.units
+    }
+  }
+}
+
+spec fn is_as_good(gel: Gel, other: Gel) -> Bool {
+  gel.shift == other.shift and gel.transmission.units >= other.transmission.units
+}
+
+spec fn can_replace(gels: [Gel], stack: [Gel]) -> Bool {
+  every other in stack {
+    any gel in gels { is_as_good(gel, other) }
+  }
+}
 
 spec fn is_wide_enough(window: Window, gels: [Gel]) -> Bool {
   window.low <= 0 <= window.high and every gel in gels {
@@ -212,52 +359,48 @@ spec fn is_wide_enough(window: Window, gels: [Gel]) -> Bool {
   }
 }
 
-// Taking off a route's last sheet gives a route with one sheet fewer, until the total is 0.
-spec fn leads_back(routes: Map<Int, Route>, gels: [Gel]) -> Bool {
-  routes.has(0) and routes[0].sheets == 0 and every total, route in routes {
-    total == 0
-      or (route.sheets > 0
-        and 0 <= route.last < gels.size
-        and routes.has(total - gels[route.last].shift)
-        and routes[total - gels[route.last].shift].sheets == route.sheets - 1)
+// Taking some gel off a route gives a route with one sheet fewer, until the total is 0.
+spec fn leads_back(routes: Routes, gels: [Gel]) -> Bool {
+  routes.has(0) and routes[0] == 0 and every total, fewest in routes {
+    total == 0 or (fewest > 0 and any gel in gels { routes.get(total - gel.shift) == fewest - 1 })
   }
 }
 
 // Each total in the window that's one gel beyond `from` has a route with at most one more sheet.
-spec fn is_explored(routes: Map<Int, Route>, from: Int, gels: [Gel], window: Window) -> Bool {
+spec fn is_explored(routes: Routes, from: Int, gels: [Gel], window: Window) -> Bool {
   routes.has(from) and every gel in gels {
     if window.low <= from + gel.shift <= window.high {
-      routes.has(from + gel.shift) and routes[from + gel.shift].sheets <= routes[from].sheets + 1
+      routes.has(from + gel.shift) and routes[from + gel.shift] <= routes[from] + 1
     }
   }
 }
 
 // The old routes keep their counts of sheets, and the new ones have `sheets` and are listed.
 spec fn has_grown(
-  before: Map<Int, Route>,
-  after: Map<Int, Route>,
+  before: Routes,
+  after: Routes,
   listed_before: [Int],
   listed: [Int],
   sheets: Int,
 ) -> Bool {
-  (every total, route in before { after.has(total) and after[total].sheets == route.sheets })
-    and (every total, route in after {
-      before.has(total) or (route.sheets == sheets and listed.has(total))
+  (every total, fewest in before { after.has(total) and after[total] == fewest })
+    and (every total, fewest in after {
+      before.has(total) or (fewest == sheets and listed.has(total))
     })
     and (every total in listed_before { listed.has(total) })
     and (every total in listed {
-      listed_before.has(total) or (after.has(total) and after[total].sheets == sheets)
+      listed_before.has(total) or (after.has(total) and after[total] == sheets)
     })
 }
 
 // Every stack that ends in the window has a route with no more sheets. It has a gel with the same
 // sign as its total, and what's left without that gel ends in the window too.
-proof fn has_route(gels: [Gel], window: Window, routes: Map<Int, Route>, stack: [Gel]) {
+proof fn has_route(gels: [Gel], window: Window, routes: Routes, stack: [Gel]) {
   require is_wide_enough(window, gels) and leads_back(routes, gels)
   require every from, _ in routes { is_explored(routes, from, gels, window) }
-  require is_cut_from(stack, gels) and window.low <= shift_of(stack) <= window.high
+  require can_replace(gels, stack) and window.low <= shift_of(stack) <= window.high
 
-  claim routes.has(shift_of(stack)) and routes[shift_of(stack)].sheets <= stack.size
+  claim routes.has(shift_of(stack)) and routes[shift_of(stack)] <= stack.size
 
   total = shift_of(stack)
   if stack.find_where(gel => (gel.shift > 0 and total > 0) or (gel.shift < 0 and total < 0))

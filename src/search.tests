@@ -35,13 +35,41 @@ test "a nearer stack is passed over if its result is out of range" {
   expect nearest_stacks([gel("a", -10)], 25_000, 5_000).is_empty()
 }
 
+test "a tie goes to more light, even where floats can't tell" {
+  brighter = gel("b", each(50, 55), 0.500000000000000001)
+  dimmer = gel("a", 100 - brighter.shift, 0.5)
+  expect nearest_stacks([dimmer, brighter], 5_000, 4_000)[0].stack == [brighter]
+  expect nearest_stacks([brighter, dimmer], 5_000, 4_000)[0].stack == [brighter]
+
+  // 0.34 × 0.69 is 0.2346, and the other pair passes 10^-18 less.
+  pairs = [
+    gel("a", 10, 0.234599999999999999),
+    gel("b", 40, 1),
+    gel("c", 20, 0.34),
+    gel("d", 30, 0.69),
+  ]
+  expect summary(nearest_stacks(pairs, 5_000, 4_000))[0] == "dc 0"
+}
+
+test "a tie goes to more light, even when there's too little of it for a float" {
+  brighter = gel("b", 1, 0.000000000000000002)
+  found = nearest_stacks([gel("a", 1, 0.000000000000000001), brighter], 5_000, 4_000)[0]
+  expect found.stack == List.filled(50, brighter)
+}
+
 type SmallShift = Int where -300 <= it <= 300
-type Eighths = Int where 0 <= it <= 8  // Floats multiply these exactly.
+type Thousandths = Int where 0 <= it <= 1_000
 type Lamp = Int where 800 <= it <= 30_000
 
-fn light_of(stack: [Gel]) -> F64 {
-  var light = 1.0
-  for sheet in stack { light *= F64(sheet.transmission) }
+fn gel_of(shift: Shift, thousandths: Thousandths) -> Gel {
+  units = thousandths * 1_000_000_000_000_000
+  gel("", shift, Transmission.of(stack.Fraction.units(units)) else panic("at most 1"))
+}
+
+// Exact for the twelve sheets that `small_stacks` can have. It only compares equally thick stacks.
+fn plain_light(stack: [Gel]) -> i128 {
+  var light: i128 = 1
+  for sheet in stack { light *= sheet.transmission.units / 1_000_000_000_000_000 }
   light
 }
 
@@ -56,19 +84,28 @@ fn small_stacks(gels: [Gel]) -> List<List<Gel>> {
 }
 
 test "no small stack beats the matches" (
-  drawn: [(SmallShift, Eighths); 3],
+  drawn: [(SmallShift, Thousandths); 3],
   lamp: Lamp,
   target: InRange,
 ) {
-  gels = drawn.map(((shift, eighths)) => {
-    gel(
-      "",
-      shift,
-      Transmission.of(stack.Fraction.units(eighths * 125_000_000_000_000_000))
-        else panic("at most 1"),
-    )
-  })
+  expect_best(drawn.map(((shift, light)) => gel_of(shift, light)), lamp, target)
+}
 
+type Step = Int where -4 <= it <= 6
+type Hundredths = Int where 0 <= it <= 100
+
+// Shifts that are drawn freely seldom tie. These often do, on one side of the target and on both.
+test "no small stack beats the matches, when many are equally near" (
+  drawn: [(Step, Hundredths); 3],
+  steps: Step,
+) {
+  gels = drawn.map(((step, light)) => gel_of(10 * step, 10 * light))
+  for mireds in [300 + 20 * steps, 305 + 20 * steps] {
+    expect_best(gels, 3_333, 1_000_000 / mireds)
+  }
+}
+
+fn expect_best(gels: [Gel], lamp: Kelvin, target: InRange) {
   wanted = to_mireds(target) - to_mireds(lamp)
   matches = nearest_stacks(gels, lamp, target)
   for at, found in matches {
@@ -82,7 +119,7 @@ test "no small stack beats the matches" (
     if kelvin_through(lamp, other) is none { continue }
 
     rival = matches.first_where(found => found.stack.size <= other.size) else panic("none as small")
-    expect (rival.miss.abs(), rival.stack.size, -light_of(rival.stack))
-      <= ((total_shift(other) - wanted).abs(), other.size, -light_of(other))
+    expect (rival.miss.abs(), rival.stack.size, -plain_light(rival.stack))
+      <= ((total_shift(other) - wanted).abs(), other.size, -plain_light(other))
   }
 }

@@ -18,3 +18,10 @@ repeat() { awk -v count="$1" -v word="$2" 'BEGIN { while (count-- > 0) print wor
 
 "$PROGRAM" sheet $(repeat 100 3200,g66) --out sheet.ppm
 [ "$(wc -c < sheet.ppm)" -eq $((17 + 100 * 768 * 236 * 3)) ]
+
+# Weak gels take a row for each mired, and every stack of a row ties with all the others.
+awk 'BEGIN {
+  print "name,shift,transmission"
+  for (i = 1000; i < 6000; i++) printf "g%d,1,0.%d\n", i, i
+}' > weak.csv
+"$PROGRAM" nearest 20000 1000 --gels weak.csv | tail -n 1 | grep -q ' 950 x g5999$'
