@@ -5,7 +5,7 @@
 part proofs/search
 
 import big
-import ./stack { Gel, kelvin_through }
+import ./stack { Gel, kelvin_through, light_of }
 import ./temperature { InRange, Kelvin, to_mireds }
 
 // A stack and its result, which is `miss` mireds warmer than the target.
@@ -53,53 +53,102 @@ pub fn nearest_stacks(gels: [Gel], lamp: Kelvin, target: InRange) -> List<Match>
     }
   }
 
-  // So the first is the nearest of all.
-  claim every found in result { result[0].miss.abs() <= found.miss.abs() }
+  // Each match is nearer and thicker than those after it. So the first is the nearest of all, and
+  // none is needless.
+  claim every i in 0..result.size {
+    every j in i + 1..result.size {
+      result[i].miss.abs() < result[j].miss.abs() and result[i].stack.size > result[j].stack.size
+    }
+  }
+
+  // No stack that's as near as a match, and as thick, passes more light.
+  claim every found in result {
+    every other: List<Gel> {
+      if is_cut_from(other, gels)
+          and kelvin_through(lamp, other) is not none
+          and other.size == found.stack.size
+          and (shift_of(other) - needed).abs() == found.miss.abs() {
+        light_of(other) <= light_of(found.stack)
+      }
+    }
+  }
 
   choices = brightest_of_each_shift(gels)
   window = window_for(choices, lamp)
   routes = find_routes(choices, window)
   wanted = to_mireds(target) - to_mireds(lamp)
-  var totals = routes.keys().filter(total => temperature.shifted(lamp, total) is not none)
-  totals.sort_by(total => ((total - wanted).abs(), routes[total]))
-
-  prove every i in 0..totals.size {
-    every j in i..totals.size { (totals[i] - wanted).abs() <= (totals[j] - wanted).abs() }
-  }
+  totals = totals_to_list(routes, lamp, wanted)
+  proof thinnest_stacks_follow_routes(choices, window, routes)
 
   var matches = List<Match>()
   for at, total in totals {
-    invariant every found in matches {
-      is_cut_from(found.stack, gels)
-        and temperature.shifted(lamp, shift_of(found.stack)) == found.kelvin
-        and found.miss == shift_of(found.stack) - wanted
+    invariant matches.size == at and every i in 0..at {
+      is_best_match(matches[i], choices, routes, lamp, wanted, totals[i])
     }
-
-    invariant every found in matches { matches[0].miss.abs() <= found.miss.abs() }
-    invariant every found in matches {
-      every later in at..totals.size { found.miss.abs() <= (totals[later] - wanted).abs() }
-    }
-
-    invariant every done in totals[..at] {
-      any found in matches {
-        found.stack.size <= routes[done] and found.miss.abs() <= (done - wanted).abs()
-      }
-    }
-
-    if matches.last() is some(nearer) and nearer.stack.size <= routes[total] { continue }
 
     matches.push(best_match(choices, routes, lamp, wanted, total))
   }
 
   prove every other: List<Gel> {
     if is_cut_from(other, gels) and kelvin_through(lamp, other) is not none {
-      totals.has(shift_of(other)) and routes[shift_of(other)] <= other.size
+      can_replace(choices, other)
+        and routes.has(shift_of(other))
+        and routes[shift_of(other)] <= other.size
     }
   } by {
     has_route(choices, window, routes, other)
   }
 
+  prove every listed in totals {
+    every total, fewest in routes {
+      if is_in_range(lamp, total) and (total - wanted).abs() == (listed - wanted).abs() {
+        fewest >= routes[listed]
+      }
+    }
+  }
+
   matches
+}
+
+// The nearest total that's in range, and then each one that's the nearest with fewer sheets.
+fn totals_to_list(routes: Routes, lamp: Kelvin, wanted: Int) -> List<Int> {
+  claim every listed in result { routes.has(listed) and is_in_range(lamp, listed) }
+  claim is_ever_further_and_thinner(result, routes, wanted)
+  claim every total, fewest in routes {
+    if is_in_range(lamp, total) {
+      any listed in result {
+        routes[listed] <= fewest and (listed - wanted).abs() <= (total - wanted).abs()
+      }
+    }
+  }
+
+  var totals = routes.keys().filter(total => temperature.shifted(lamp, total) is not none)
+  totals.sort_by(total => ((total - wanted).abs(), routes[total]))
+
+  prove every total in totals { routes.has(total) and is_in_range(lamp, total) }
+  prove every i in 0..totals.size {
+    every j in i..totals.size { ranks_no_lower(totals[i], totals[j], routes, wanted) }
+  }
+
+  var kept = List<Int>()
+  for at, total in totals {
+    invariant every listed in kept { routes.has(listed) and is_in_range(lamp, listed) }
+    invariant is_ever_further_and_thinner(kept, routes, wanted)
+    invariant every listed in kept {
+      every later in at..totals.size { ranks_no_lower(listed, totals[later], routes, wanted) }
+    }
+
+    invariant every done in totals[..at] {
+      any listed in kept {
+        routes[listed] <= routes[done] and (listed - wanted).abs() <= (done - wanted).abs()
+      }
+    }
+
+    if kept.last() is some(nearer) and routes[nearer] <= routes[total] { continue }
+    kept.push(total)
+  }
+
+  kept
 }
 
 // Of gels with one shift, only the one that passes the most light is ever worth using.
@@ -136,13 +185,15 @@ fn window_for(gels: [Gel], lamp: Kelvin) -> Window {
 
 // Searches breadth first, so each total is reached with the fewest sheets.
 fn find_routes(gels: [Gel], window: Window) -> Routes {
-  claim leads_back(result, gels)
+  proved require window.has(0)
+
+  claim leads_back(result, gels) and is_within(result, window)
   claim every from, _ in result { is_explored(result, from, gels, window) }
 
   var routes = Routes(), frontier: List<Int> = [0], sheets = 0
   routes[0] = 0
   while not frontier.is_empty() {
-    invariant sheets >= 0 and leads_back(routes, gels)
+    invariant sheets >= 0 and leads_back(routes, gels) and is_within(routes, window)
     invariant every total in frontier { routes.has(total) and routes[total] == sheets }
     invariant every total, fewest in routes {
       fewest <= sheets and (frontier.has(total) or is_explored(routes, total, gels, window))
@@ -151,7 +202,7 @@ fn find_routes(gels: [Gel], window: Window) -> Routes {
     sheets += 1
     var next = List<Int>()
     for at, from in frontier {
-      invariant leads_back(routes, gels)
+      invariant leads_back(routes, gels) and is_within(routes, window)
       invariant every total in frontier { routes.has(total) and routes[total] == sheets - 1 }
       invariant every total in next { routes.has(total) and routes[total] == sheets }
       invariant every total, fewest in routes {
@@ -178,9 +229,10 @@ fn extend_route(
   gels: [Gel],
   window: Window,
 ) {
-  proved require routes.has(from) and leads_back(routes, gels)
+  proved require routes.has(from) and leads_back(routes, gels) and is_within(routes, window)
   proved require every _, fewest in routes { fewest <= routes[from] + 1 }
 
+  claim is_within(routes, window)
   claim leads_back(routes, gels) and is_explored(routes, from, gels, window)
   claim every total, _ in old routes {
     if is_explored(old routes, total, gels, window) { is_explored(routes, total, gels, window) }
@@ -191,7 +243,7 @@ fn extend_route(
   sheets = routes[from] + 1
   for at, gel in gels {
     invariant leads_back(routes, gels) and is_explored(routes, from, gels[..at], window)
-    invariant has_grown(old routes, routes, old found, found, sheets)
+    invariant has_grown(old routes, routes, old found, found, sheets) and is_within(routes, window)
 
     total = from + gel.shift
     if window.has(total) and not routes.has(total) {
@@ -204,13 +256,10 @@ fn extend_route(
 // The stack for a total, or for the one that's as far on the target's other side, if that's in
 // range, takes as few sheets and passes more light.
 fn best_match(gels: [Gel], routes: Routes, lamp: Kelvin, wanted: Int, total: Int) -> Match {
-  proved require routes.has(total) and leads_back(routes, gels)
-  proved require temperature.shifted(lamp, total) is not none
+  proved require routes.has(total) and leads_back(routes, gels) and is_followed(routes, gels)
+  proved require is_in_range(lamp, total)
 
-  claim is_cut_from(result.stack, gels) and result.stack.size == routes[total]
-  claim temperature.shifted(lamp, shift_of(result.stack)) == result.kelvin
-  claim result.miss == shift_of(result.stack) - wanted
-    and result.miss.abs() == (total - wanted).abs()
+  claim is_best_match(result, gels, routes, lamp, wanted, total)
 
   var best = brightest(gels, routes, total), reached = total
   mirror = 2 * wanted - total
@@ -225,9 +274,8 @@ fn best_match(gels: [Gel], routes: Routes, lamp: Kelvin, wanted: Int, total: Int
   }
 
   prove is_pile(best, gels, reached, routes[total])
-  stack = strongest_first(best, gels)
   kelvin = temperature.shifted(lamp, reached) else panic("only totals in range were kept")
-  Match { stack, kelvin, miss: reached - wanted }
+  Match { stack: strongest_first(best, gels), kelvin, miss: reached - wanted }
 }
 
 fn strongest_first(pile: Pile, gels: [Gel]) -> List<Gel> {
@@ -235,30 +283,60 @@ fn strongest_first(pile: Pile, gels: [Gel]) -> List<Gel> {
 
   claim is_cut_from(result, gels) and result.size == pile.picks.size
   claim shift_of(result) == shift_of(stack_of(pile, gels))
+  claim light_of(result) == light_of(stack_of(pile, gels))
 
-  var stack = pile.picks.map(at => gels[at])
-  prove stack == stack_of(pile, gels)
-  stack.sort_by(gel => -gel.shift.abs())
-  stack
+  var sheets = pile.picks.map(at => gels[at])
+  prove sheets == stack_of(pile, gels)
+  sheets.sort_by(gel => -gel.shift.abs())
+  proof stack.light_ignores_order(sheets, stack_of(pile, gels))
+  sheets
 }
 
 // Of the thinnest stacks with this total, the one that passes the most light. It works back from
 // the total a sheet at a time, so the long exact products are only made for the stacks in question.
 fn brightest(gels: [Gel], routes: Routes, total: Int) -> Pile {
-  proved require routes.has(total) and leads_back(routes, gels)
+  proved require routes.has(total) and leads_back(routes, gels) and is_followed(routes, gels)
 
   claim is_pile(result, gels, total, routes[total])
+  claim outshines_all(result.light.value(), gels, total, routes[total])
 
   var piles = Piles(), left = routes[total]
   piles[total] = Pile { picks: [], light: big.Integer.from_int(1) }
+  prove every other: List<Gel> {
+    if is_rival(other, gels, total, left) { can_match(piles, gels, left, light_of(other)) }
+  } by {
+    prove is_finished_by(other, piles, gels, left, light_of(other))
+  }
+
   while left > 0 {
     invariant left >= 0 and piles.size > 0
     invariant every rest, pile in piles {
       routes.get(rest) == left and is_pile(pile, gels, total - rest, routes[total] - left)
     }
 
+    invariant every other: List<Gel> {
+      if is_rival(other, gels, total, routes[total]) {
+        can_match(piles, gels, left, light_of(other))
+      }
+    }
+
     left -= 1
-    piles = add_sheet(piles, gels, routes, left)
+    thicker = add_sheet(piles, gels, routes, left)
+    prove every rest, pile in thicker {
+      is_pile(pile, gels, total - rest, routes[total] - left)
+    } by {
+      pile_grows(pile, rest, piles, gels, total, routes[total] - left)
+    }
+
+    prove every other: List<Gel> {
+      if is_rival(other, gels, total, routes[total]) {
+        can_match(thicker, gels, left, light_of(other))
+      }
+    } by {
+      can_still_match(piles, thicker, gels, routes, left, light_of(other))
+    }
+
+    piles = thicker
   }
 
   piles[0]

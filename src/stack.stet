@@ -35,12 +35,17 @@ pub type Share { passed: big.Integer, whole: big.Integer }
   claim 0 <= @passed.value() <= @whole.value() and @whole.value() > 0
 
 spec fn product(factors: [Int]) -> Int {
+  claim if every factor in factors { factor >= 0 } { result >= 0 }
+
   last = factors.last() else return 1
   product(factors[..factors.size - 1]) * last
 }
 
+// The product of a stack's transmissions, in units that are the same for equally thick stacks.
+pub spec fn light_of(stack: [Gel]) -> Int { product(stack.map(gel => gel.transmission.units)) }
+
 pub fn share_passed(stack: [Gel]) -> Share {
-  claim result.passed.value() == product(stack.map(gel => gel.transmission.units))
+  claim result.passed.value() == light_of(stack)
   claim result.whole.value() == product(stack.map(_ => all_light))
 
   // A stack never passes more light than any one of its gels.
@@ -101,7 +106,7 @@ pub proof fn order_leaves_light_alone(a: [Gel], b: [Gel]) {
   claim share_passed(a).passed.value() == share_passed(b).passed.value()
   claim share_passed(a).whole.value() == share_passed(b).whole.value()
 
-  product_ignores_order(a.map(gel => gel.transmission.units), b.map(gel => gel.transmission.units))
+  light_ignores_order(a, b)
 }
 
 // Rounding never shows a stack as passing more than one of its gels does.
@@ -140,6 +145,24 @@ pub proof fn gelled_is_at_most_bare(share: Share, amount: F64) {
     bare.top.value(),
     bare.bottom.value(),
   )
+}
+
+pub proof fn light_ignores_order(a: [Gel], b: [Gel]) {
+  require is_permutation(a, b)
+
+  claim light_of(a) == light_of(b)
+
+  product_ignores_order(a.map(gel => gel.transmission.units), b.map(gel => gel.transmission.units))
+}
+
+pub proof fn light_without(stack: [Gel], at: Int) {
+  require 0 <= at < stack.size
+
+  claim light_of(stack) == light_of(stack.without(at)) * stack[at].transmission.units
+
+  units = stack.map(gel => gel.transmission.units)
+  product_without(units, at)
+  prove units.without(at) == stack.without(at).map(gel => gel.transmission.units)
 }
 
 proof fn product_ignores_order(a: [Int], b: [Int]) {

@@ -1,6 +1,87 @@
 // What the search's invariants mean, and its lemmas.
 part of search
 
+spec fn is_in_range(lamp: Kelvin, total: Int) -> Bool {
+  Int.min_value() <= total <= Int.max_value() and temperature.shifted(lamp, total) is not none
+}
+
+spec fn ranks_no_lower(a: Int, b: Int, routes: Routes, wanted: Int) -> Bool {
+  routes.has(a)
+    and routes.has(b)
+    and ((a - wanted).abs() < (b - wanted).abs()
+      or ((a - wanted).abs() == (b - wanted).abs() and routes[a] <= routes[b]))
+}
+
+spec fn is_ever_further_and_thinner(totals: [Int], routes: Routes, wanted: Int) -> Bool {
+  every i in 0..totals.size {
+    every j in i + 1..totals.size {
+      (totals[i] - wanted).abs() < (totals[j] - wanted).abs()
+        and (routes.get(totals[i]) else 0) > (routes.get(totals[j]) else 0)
+    }
+  }
+}
+
+// The match is true to itself, and is the brightest that's as near and as thin as `total`.
+spec fn is_best_match(
+  found: Match,
+  gels: [Gel],
+  routes: Routes,
+  lamp: Kelvin,
+  wanted: Int,
+  total: Int,
+) -> Bool {
+  is_cut_from(found.stack, gels)
+    and routes.get(total) == found.stack.size
+    and is_in_range(lamp, shift_of(found.stack))
+    and temperature.shifted(lamp, shift_of(found.stack)) == found.kelvin
+    and found.miss == shift_of(found.stack) - wanted
+    and found.miss.abs() == (total - wanted).abs()
+    and every tied, fewest in routes {
+      if is_in_range(lamp, tied)
+          and (tied - wanted).abs() == found.miss.abs()
+          and fewest == found.stack.size {
+        outshines_all(light_of(found.stack), gels, tied, fewest)
+      }
+    }
+}
+
+spec fn is_rival(other: [Gel], gels: [Gel], total: Int, sheets: Int) -> Bool {
+  can_replace(gels, other) and shift_of(other) == total and other.size == sheets
+}
+
+spec fn outshines_all(light: Int, gels: [Gel], total: Int, sheets: Int) -> Bool {
+  every other: List<Gel> {
+    if is_rival(other, gels, total, sheets) { light_of(other) <= light }
+  }
+}
+
+// Some pile can be finished with `left` more sheets, and then pass at least this much light.
+spec fn can_match(piles: Piles, gels: [Gel], left: Int, light: Int) -> Bool {
+  any rest: List<Gel> { is_finished_by(rest, piles, gels, left, light) }
+}
+
+spec fn is_finished_by(rest: [Gel], piles: Piles, gels: [Gel], left: Int, light: Int) -> Bool {
+  can_replace(gels, rest)
+    and rest.size == left
+    and piles.has(shift_of(rest))
+    and light <= piles[shift_of(rest)].light.value() * light_of(rest)
+}
+
+// A stack that's the thinnest for its total has a sheet without which it still is.
+spec fn is_followed(routes: Routes, gels: [Gel]) -> Bool {
+  every sheets: List<Gel> {
+    if can_replace(gels, sheets)
+        and routes.get(shift_of(sheets)) == sheets.size
+        and sheets.size > 0 {
+      any gel in sheets { routes.get(shift_of(sheets) - gel.shift) == sheets.size - 1 }
+    }
+  }
+}
+
+spec fn is_within(routes: Routes, window: Window) -> Bool {
+  every total, _ in routes { window.low <= total <= window.high }
+}
+
 spec fn stack_of(pile: Pile, gels: [Gel]) -> [Gel] {
   pile.picks.map(at => gels.get(at) else Gel { name: "", shift: 0, transmission: 0 })
 }
@@ -9,6 +90,7 @@ spec fn is_pile(pile: Pile, gels: [Gel], shift: Int, sheets: Int) -> Bool {
   (every at in pile.picks { 0 <= at < gels.size })
     and pile.picks.size == sheets
     and shift_of(stack_of(pile, gels)) == shift
+    and pile.light.value() == light_of(stack_of(pile, gels))
 }
 
 // The pile is one of `piles` with one more gel.
@@ -100,5 +182,84 @@ proof fn has_route(gels: [Gel], window: Window, routes: Routes, stack: [Gel]) {
   if stack.find_where(gel => (gel.shift > 0 and total > 0) or (gel.shift < 0 and total < 0))
       is some(at) {
     has_route(gels, window, routes, stack.without(at))
+  }
+}
+
+proof fn thinnest_stacks_follow_routes(gels: [Gel], window: Window, routes: Routes) {
+  require is_wide_enough(window, gels) and leads_back(routes, gels) and is_within(routes, window)
+  require every from, _ in routes { is_explored(routes, from, gels, window) }
+
+  claim is_followed(routes, gels)
+
+  prove every sheets: List<Gel> {
+    if can_replace(gels, sheets)
+        and routes.get(shift_of(sheets)) == sheets.size
+        and sheets.size > 0 {
+      any gel in sheets { routes.get(shift_of(sheets) - gel.shift) == sheets.size - 1 }
+    }
+  } by {
+    has_last_sheet(gels, window, routes, sheets)
+  }
+}
+
+proof fn has_last_sheet(gels: [Gel], window: Window, routes: Routes, sheets: [Gel]) {
+  require is_wide_enough(window, gels) and leads_back(routes, gels) and is_within(routes, window)
+  require every from, _ in routes { is_explored(routes, from, gels, window) }
+  require can_replace(gels, sheets)
+    and routes.get(shift_of(sheets)) == sheets.size
+    and sheets.size > 0
+
+  claim any gel in sheets { routes.get(shift_of(sheets) - gel.shift) == sheets.size - 1 }
+
+  total = shift_of(sheets)
+  if sheets.find_where(gel => (gel.shift > 0 and total > 0) or (gel.shift < 0 and total < 0))
+      is some(at) {
+    has_route(gels, window, routes, sheets.without(at))
+    prove routes.get(total - sheets[at].shift) == sheets.size - 1
+  }
+}
+
+proof fn pile_grows(pile: Pile, rest: Int, piles: Piles, gels: [Gel], total: Int, sheets: Int) {
+  require every from, under in piles { is_pile(under, gels, total - from, sheets - 1) }
+  require is_on_top(pile, rest, piles, gels)
+
+  claim is_pile(pile, gels, total - rest, sheets)
+
+  gel = gels[pile.picks[pile.picks.size - 1]]
+  under = stack_of(piles[rest + gel.shift], gels)
+  prove stack_of(pile, gels) == under + [gel]
+  stack.light_without(stack_of(pile, gels), under.size)
+  prove stack_of(pile, gels).without(under.size) == under
+}
+
+proof fn can_still_match(
+  piles: Piles,
+  thicker: Piles,
+  gels: [Gel],
+  routes: Routes,
+  left: Int,
+  light: Int,
+) {
+  require is_followed(routes, gels) and left >= 0 and can_match(piles, gels, left + 1, light)
+  require every from, pile in piles {
+    routes.get(from) == left + 1
+      and pile.light.value() >= 0
+      and is_tried(thicker, from, pile, gels, routes, left)
+  }
+
+  claim can_match(thicker, gels, left, light)
+
+  prove every rest: List<Gel> {
+    if is_finished_by(rest, piles, gels, left + 1, light) { can_match(thicker, gels, left, light) }
+  } by {
+    from = shift_of(rest)
+    if rest.find_where(gel => routes.get(from - gel.shift) == left) is some(at)
+        and gels.first_where(gel => is_as_good(gel, rest[at])) is some(choice) {
+      stack.light_without(rest, at)
+      (under, on_top) = (piles[from].light.value(), thicker[from - choice.shift].light.value())
+      prove under * rest[at].transmission.units <= on_top
+      mul_monotonic(under * rest[at].transmission.units, on_top, light_of(rest.without(at)))
+      prove is_finished_by(rest.without(at), thicker, gels, left, light)
+    }
   }
 }
