@@ -7,7 +7,6 @@ import ./figures
 import ./gel_list { GelList }
 import ./light
 import ./reports
-import ./search
 import ./sheet
 import ./stack { Gel }
 import ./temperature { InRange, Kelvin }
@@ -80,6 +79,8 @@ fn result_out_of_range(lamp: Kelvin, gels: [Gel]) -> Failure {
 }
 
 fn print(text: Str) {
+  claim if succeeds { io.printed() == text.bytes }
+
   io.with_stdout(add => add(text)) catch e {
     fail Failure { problem: :output_lost, message: "the output is incomplete: {e}" }
   }
@@ -92,13 +93,16 @@ fn show_correction(list: GelList, lamp: Kelvin, names: [Text]) {
 }
 
 fn show_nearest(list: GelList, lamp: Kelvin, wanted: Kelvin) {
-  target = InRange.of(wanted) else fail out_of_range("the target of {figures.kelvin(wanted)}")
-  matches = search.nearest_stacks(list.gels(), lamp, target)
-  if matches.is_empty() {
-    fail out_of_range("{figures.kelvin(lamp)} through any of these gels")
+  claim if succeeds {
+    InRange.of(wanted) is some(target)
+      and reports.match_table(list.gels(), lamp, target) is some(answer)
+      and io.printed() == answer.bytes
   }
 
-  print(reports.match_table(lamp, target, matches))
+  target = InRange.of(wanted) else fail out_of_range("the target of {figures.kelvin(wanted)}")
+  answer = reports.match_table(list.gels(), lamp, target)
+    else fail out_of_range("{figures.kelvin(lamp)} through any of these gels")
+  print(answer)
 }
 
 fn read_throw(options: ThrowOptions) -> light.Throw? {

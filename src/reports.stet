@@ -2,8 +2,8 @@
 import unicode
 import ./figures { kelvin, measured, percent, signed, written }
 import ./light { Amount, Throw }
-import ./search { Match }
-import ./stack { Gel, share_passed, total_shift }
+import ./search { is_cut_from, shift_of }
+import ./stack { Gel, kelvin_through, share_passed, total_shift }
 import ./temperature { InRange, Kelvin, to_mireds }
 
 fn passes(gels: [Gel]) -> Text { percent(share_passed(gels)) }
@@ -30,28 +30,94 @@ pub fn correction(lamp: Kelvin, gels: [Gel], corrected: InRange) -> Text {
 pub fn stack_name(gels: [Gel]) -> Text {
   if gels.is_empty() { return "no gels" }
 
-  var sheets = Map<Text, Int>()
-  for gel in gels { sheets.increment(gel.name) }
-  sheets.map((name, count) => if count == 1 { "{name}" } else { "{count} x {name}" }).join(", ")
+  count_sheets(gels)
+    .map((name, count) => if count == 1 { "{name}" } else { "{count} x {name}" })
+    .join(", ")
 }
 
-// The thinnest stack comes first, since the very nearest may take too many sheets to be of use.
-pub fn match_table(lamp: Kelvin, target: InRange, matches: [Match]) -> Text {
-  var rows: List<List<Text>> = [["Sheets", "Result", "Shift", "Miss", "Passes", "Stack"]]
-  for found in reverse matches {
-    rows.push([
-      "{found.stack.size}",
-      kelvin(found.kelvin),
-      signed(total_shift(found.stack)),
-      signed(found.miss),
-      passes(found.stack),
-      stack_name(found.stack),
-    ])
+fn count_sheets(gels: [Gel]) -> Map<Text, Int> {
+  claim every gel in gels { result.has(gel.name) }
+  claim every name, count in result { count > 0 and count == gels.count(gel => gel.name == name) }
+
+  var sheets = Map<Text, Int>()
+  for at, gel in gels {
+    invariant every done in gels[..at] { sheets.has(done.name) }
+    invariant every name, count in sheets {
+      count > 0 and count == gels[..at].count(done => done.name == name)
+    }
+
+    sheets.increment(gel.name)
   }
+
+  sheets
+}
+
+// What `nearest` prints, or none if no stack's result is in range.
+pub fn match_table(gels: [Gel], lamp: Kelvin, target: InRange) -> Text? {
+  claim (result is none) == match_rows(gels, lamp, target).is_empty()
+  claim if result is some(text) {
+    text.ends_with(lay_out_matches(match_rows(gels, lamp, target)))
+  }
+
+  rows = match_rows(gels, lamp, target)
+  if rows.is_empty() { return none }
 
   wanted = signed(to_mireds(target) - to_mireds(lamp))
   "{kelvin(lamp)} to {kelvin(target)} takes a shift of {wanted} mireds. The last stack is nearest.\n"
-    + unicode.format_table(rows, [:right, :right, :right, :right, :right, :left])
+    + lay_out_matches(rows)
+}
+
+data MatchRow { sheets: Text, kelvin: Text, shift: Text, miss: Text, passes: Text, stack: Text }
+
+fn lay_out_matches(rows: [MatchRow]) -> Text {
+  var cells: List<List<Text>> = [["Sheets", "Result", "Shift", "Miss", "Passes", "Stack"]]
+  for row in rows {
+    cells.push([row.sheets, row.kelvin, row.shift, row.miss, row.passes, row.stack])
+  }
+
+  unicode.format_table(cells, [:right, :right, :right, :right, :right, :left])
+}
+
+// The thinnest stack comes first, since the very nearest may take too many sheets to be of use.
+fn match_rows(gels: [Gel], lamp: Kelvin, target: InRange) -> List<MatchRow> {
+  spec matches = search.nearest_stacks(gels, lamp, target)
+  spec needed = to_mireds(target) - to_mireds(lamp)
+
+  // There's a row for each of the search's stacks, and all of its columns are that stack's.
+  claim result.size == matches.size
+  claim every at, row in result {
+    describes(row, matches[matches.size - 1 - at].stack, lamp, needed)
+  }
+
+  // No stack of these gels comes nearer than the one in the last row.
+  claim every other: List<Gel> {
+    if is_cut_from(other, gels) and kelvin_through(lamp, other) is not none {
+      result.last() is some(row)
+        and describes(row, matches[0].stack, lamp, needed)
+        and is_cut_from(matches[0].stack, gels)
+        and (shift_of(matches[0].stack) - needed).abs() <= (shift_of(other) - needed).abs()
+    }
+  }
+
+  search.nearest_stacks(gels, lamp, target).reversed().map(found => MatchRow {
+    sheets: "{found.stack.size}",
+    kelvin: kelvin(found.kelvin),
+    shift: signed(total_shift(found.stack)),
+    miss: signed(found.miss),
+    passes: passes(found.stack),
+    stack: stack_name(found.stack),
+  })
+}
+
+// Works each column out from the stack alone, and takes nothing from the search.
+spec fn describes(row: MatchRow, gels: [Gel], lamp: Kelvin, needed: Int) -> Bool {
+  row.stack == stack_name(gels)
+    and row.sheets.bytes == signed_decimal(gels.size)
+    and kelvin_through(lamp, gels) is some(corrected)
+    and row.kelvin == kelvin(corrected)
+    and row.shift == signed(shift_of(gels))
+    and row.miss == signed(shift_of(gels) - needed)
+    and row.passes == percent(share_passed(gels))
 }
 
 // The same output in each unit, from the bare lamp and through its gels.

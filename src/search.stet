@@ -26,9 +26,9 @@ data Window { low: Int, high: Int }
 
 fn Window.has(self, total: Int) -> Bool { @low <= total <= @high }
 
-spec fn shift_of(stack: [Gel]) -> Int { stack.sum(gel => gel.shift) }
+pub spec fn shift_of(stack: [Gel]) -> Int { stack.sum(gel => gel.shift) }
 
-spec fn is_cut_from(stack: [Gel], gels: [Gel]) -> Bool {
+pub spec fn is_cut_from(stack: [Gel], gels: [Gel]) -> Bool {
   every gel in stack { gels.has(gel) }
 }
 
