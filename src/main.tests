@@ -1,4 +1,5 @@
 // These tests run the real main on a simulated machine.
+import math
 import server/scenarios {
   CommandResult, check_all_or_nothing, check_concurrent, read_file, read_file_bytes, run_command,
   write_file,
@@ -206,4 +207,161 @@ test "whatever fails, the file holds the old sheet or the new one" with scenario
 
 test "two sheets that are saved to one file at once aren't mixed" with scenarios {
   with_gels(() => check_concurrent("sheet 3200,ND -o s.ppm", "sheet 5600 -o s.ppm"))
+}
+
+// The tests below draw a gel list, and check what's printed with arithmetic of their own.
+type SmallShift = Int where -300 <= it <= 300
+type Hundredths = Int where 0 <= it <= 100
+type Lamp = Int where 800 <= it <= 30_000
+type Drawn = [(SmallShift, Hundredths); 3]
+
+const names = ["A", "B", "C"]
+
+fn with_drawn_gels(drawn: Drawn, scene: fn()) {
+  var list = "name,shift,transmission\n"
+  for at, (shift, light) in drawn {
+    list.add("{names[at]},{shift},{light / 100}.{(light % 100).zero_pad(2)}\n")
+  }
+
+  scenarios.run(main, autostart: false, files: [("gels.csv", list)], scene)
+}
+
+fn nearest_reciprocal(n: Int) -> Int { (2_000_000 + n) / (2 * n) }
+
+fn plain_result(lamp: Int, shift: Int) -> Int? {
+  mireds = nearest_reciprocal(lamp) + shift
+  if mireds <= 0 { return none }
+  kelvin = if shift == 0 { lamp } else { nearest_reciprocal(mireds) }
+  if 1_000 <= kelvin <= 20_000 { kelvin } else { none }
+}
+
+// Every total that a stack can have, out to far beyond any that's in range.
+fn plain_totals(drawn: Drawn) -> Set<Int> {
+  var totals = Set.of([0]), waiting: List<Int> = [0]
+  while waiting.pop() is some(total) {
+    for (shift, _) in drawn {
+      if (total + shift).abs() <= 2_000 and not totals.has(total + shift) {
+        totals.add(total + shift)
+        waiting.push(total + shift)
+      }
+    }
+  }
+
+  totals
+}
+
+fn cells_of(line: Str) -> List<Text> {
+  line.split_text("  ").map(cell => Text(cell.trim())).filter(cell => not cell.is_empty())
+}
+
+fn number_in(cell: Str) -> Int {
+  cell.replace(",", "").trim_suffix(" K").to_int() else panic("not a number")
+}
+
+// Reads "2 x A, C" as [0, 0, 2].
+fn sheets_named(cell: Str) -> List<Int> {
+  if cell == "no gels" { return [] }
+
+  cell.split_text(", ").list().flat_map(part => {
+    (first, second) = part.cut_text(" x ")
+    at = names.find(second else first) else panic("not one of the gels")
+    List.filled(if second is none { 1 } else { number_in(first) }, at)
+  })
+}
+
+// Whether a cell is within half a unit of its fourth digit from what these sheets leave of `bare`.
+// It goes by logarithms, since a thick stack's light is too little for a float.
+fn shows_light(cell: Str, bare: F64, drawn: Drawn, sheets: [Int]) -> Bool {
+  (digits, exponent) = cell.trim_suffix("%").cut('e')
+  shown = digits.to_float() else panic("not a number")
+  if sheets.any(at => drawn[at].1 == 0) { return shown == 0 }
+
+  var power = bare.log10() - F64(number_in(exponent else "0"))
+  for at in sheets { power += F64(drawn[at].1).log10() - 2 }
+  unit = F64(10).pow(min(shown.log10().floor() - 3, 0))
+  (shown - F64(10).pow(power)).abs() <= 0.500001 * unit
+}
+
+test "each row of nearest is true of the stack that it names, and the last is nearest" (
+  drawn: Drawn,
+  lamp: Lamp,
+  target: InRange,
+) with scenarios {
+  wanted = nearest_reciprocal(target) - nearest_reciprocal(lamp)
+  in_range = plain_totals(drawn).filter(total => plain_result(lamp, total) is not none)
+  least_miss = in_range.map(total => (total - wanted).abs()).min()
+  with_drawn_gels(drawn, () => {
+    answer = run_command("nearest {lamp} {target}")
+    expect answer.exit_code == if least_miss is none { 1 } else { 0 }
+    if least_miss is none { return }
+
+    lines = answer.stdout.lines()
+    expect number_in(lines[0].words().get(9) else "") == wanted
+    expect cells_of(lines[1]) == ["Sheets", "Result", "Shift", "Miss", "Passes", "Stack"]
+    rows = lines[2..].map(line => cells_of(line))
+    for at, row in rows {
+      sheets = sheets_named(row[5])
+      shift = sheets.sum(sheet => drawn[sheet].0)
+      expect row[..4].map(cell => number_in(cell))
+        == [sheets.size, plain_result(lamp, shift) else 0, shift, shift - wanted]
+      expect shows_light(row[4], 100, drawn, sheets)
+      if at > 0 {
+        expect number_in(rows[at - 1][0]) < sheets.size
+        expect number_in(rows[at - 1][3]).abs() > (shift - wanted).abs()
+      }
+    }
+
+    expect number_in(rows[rows.size - 1][3]).abs() == least_miss
+  })
+}
+
+type Sheet = Int where 0 <= it <= 2
+type Sheets = List<Sheet> where 1 <= it.size <= 6
+
+test "through prints each gel's own line, and their result" (
+  drawn: Drawn,
+  lamp: Lamp,
+  stacked: Sheets,
+) with scenarios {
+  sheets = stacked.map(at => Int(at))
+  shift = sheets.sum(at => drawn[at].0)
+  with_drawn_gels(drawn, () => {
+    answer = run_command("through {lamp} {sheets.map(at => names[at]).join(" ")}")
+    expected = plain_result(lamp, shift)
+    expect answer.exit_code == if expected is none { 1 } else { 0 }
+    if expected is none { return }
+
+    rows = answer.stdout.lines().map(line => cells_of(line))
+    expect rows.size == sheets.size + 3
+    expect rows[1][1..].map(cell => number_in(cell)) == [lamp, nearest_reciprocal(lamp)]
+    for at, row in rows[2..rows.size - 1] {
+      expect row[0] == names[sheets[at]] and number_in(row[1]) == drawn[sheets[at]].0
+      expect row[2] == "{drawn[sheets[at]].1}%"
+    }
+
+    last = rows[rows.size - 1]
+    expect number_in(last[1]) == expected and number_in(last[2]) == nearest_reciprocal(lamp) + shift
+    expect shows_light(last[3], 100, drawn, sheets)
+  })
+}
+
+test "light takes the gels' share of each unit" (drawn: Drawn, stacked: Sheets, amount: u16)
+    with scenarios {
+  sheets = stacked.map(at => Int(at))
+  lux = F64(amount) + 0.5
+
+  // A beam of 120 degrees lights 4π square meters at two meters.
+  bare = [("Lumens", lux * 4 * math.pi), ("Lux", lux), ("Foot-candles", lux * 0.09290304)]
+  with_drawn_gels(drawn, () => {
+    answer = run_command("light {lux}lux {sheets.map(at => names[at]).join(" ")} -d 2m -b 120")
+    lines = answer.stdout.lines()
+    expect lines.size == 6
+    (_, some(rest)) = lines[1].cut_text(") pass ") else panic("no percentage")
+    expect shows_light(rest.trim_suffix(" of the light."), 100, drawn, sheets)
+    for at, (label, value) in bare {
+      row = cells_of(lines[3 + at])
+      expect row[0] == label
+      expect shows_light(row[1], value, drawn, []) and shows_light(row[2], value, drawn, sheets)
+    }
+  })
 }
