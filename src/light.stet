@@ -66,6 +66,7 @@ pub fn conversions(amount: Amount, throw: Throw?) -> List<Amount> {
     to = lux_per(unit, throw) else continue
     value = amount.value * (from / to)
     if not to.is_finite() or not value.is_finite() { fail TooExtreme {} }
+    if amount.value > 0 and value < F64.smallest_normal() { fail TooExtreme {} }
     amounts.push(Amount { value, unit })
   }
 

@@ -41,6 +41,11 @@ test "numbers that a float can't hold are refused" {
   expect values(each(0.0, 1.0), each(Unit.all), throw) fails TooExtreme {}
 }
 
+test "light that's too faint for a float is refused, and not shown as none" {
+  expect values(1e-300, :lumens, Throw { meters: 1e100, beam: 360 }) fails TooExtreme {}
+  expect values(0, :lux, none) == ["0.000 lux", "0.000 foot_candles"]
+}
+
 type Beam = Int where 1 <= it <= 360
 
 test "converting there and back gives the same amount" (
