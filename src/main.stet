@@ -134,7 +134,11 @@ fn read_row(list: GelList, text: Str) -> sheet.Row {
 
 fn save_sheet(list_path: Path, row_texts: [Text], out: Path) {
   // Nothing is saved over the gel list.
-  claim before io.save_or_print(_, _) { io.is_same_file(list_path, out) returned false }
+  claim before io.save_or_print(saved, _) {
+    saved is some(path) and io.is_same_file(list_path, path) returned false
+  }
+
+  claim io.save_or_print.calls.size <= 1
 
   list = read_gel_list(list_path)
   rows = row_texts.map(text => read_row(list, text))
@@ -167,6 +171,10 @@ fn run(options: Options) {
     :sheet(rows, saving) => save_sheet(list_path, rows, saving.out.path())
   }
 }
+
+// The only file that's ever changed is a sheet, by one save that's whole or not at all.
+claim never uses files except [files.read, io.save_or_print]
+claim never uses io.save_or_print except [save_sheet]
 
 fn main() -> u8 {
   options = cli.read<Options>("mired") catch e { return cli.report(e) }

@@ -178,6 +178,8 @@ test "one refused row leaves the old sheet alone" with scenarios {
       == failed(2, `"Pink" isn't in the gel list`)
     expect run_command("sheet 3200,ND '' -o s.ppm")
       == failed(2, `"" isn't a lamp and its gels, such as "3200,Full CTB"`)
+    expect run_command(`sheet 3200,ND '3200,"ND' -o s.ppm`)
+      == failed(2, `"3200,"ND" isn't a lamp and its gels, such as "3200,Full CTB"`)
     expect run_command("sheet -o s.ppm").exit_code == 2
     expect read_file("s.ppm") == "old"
   })
@@ -188,6 +190,11 @@ test "a sheet isn't saved over the gel list" with scenarios {
     expect run_command("sheet 3200,ND -o ./gels.csv")
       == failed(2, "--out would overwrite the gel list")
     expect read_file("gels.csv") == gels
+
+    write_file("mine.csv", gels)
+    expect run_command("sheet 3200,ND -g mine.csv -o mine.csv")
+      == failed(2, "--out would overwrite the gel list")
+    expect read_file("mine.csv") == gels
   })
 }
 

@@ -45,5 +45,16 @@ ln -s gels.csv link.ppm
 expect_exit 2 sheet 3200 --out link.ppm
 expect_text err 'would overwrite the gel list'
 
+ln gels.csv hard.ppm
+expect_exit 2 sheet 3200 --out hard.ppm
+expect_text err 'would overwrite the gel list'
+
+if [ -c /dev/full ]; then
+  code=0
+  "$PROGRAM" list > /dev/full 2> err || code=$?
+  [ "$code" = 3 ]
+  expect_text err 'the output is incomplete'
+fi
+
 expect_exit 0 --help
 expect_text out usage
