@@ -132,49 +132,29 @@ pub proof fn rounding_keeps_order(
   (a_step, b_step) = (a_up * b_down, b_up * a_down)
   (a_scaled, a_unit) = (a_top * a_down, a_bottom * a_up)
   (b_scaled, b_unit) = (b_top * b_down, b_bottom * b_up)
-  mul_monotonic(a_top * b_bottom, b_top * a_bottom, a_step * b_step)
-  prove a_scaled * b_unit * a_step <= b_scaled * a_unit * b_step
 
-  bound_carries(1_000, a_top, a_bottom, b_top, b_bottom)
   bound_carries(1_000_000_000_000_000, a_top, a_bottom, b_top, b_bottom)
   if a_top == 0 {
+    // Only 0 is rounded to 0.
     prove a.digits == 0 and b.digits >= 0
   } else if a.exponent == b.exponent {
     nearest_keeps_order(a.digits, a_scaled, a_unit, b.digits, b_scaled, b_unit)
-    mul_monotonic(a.digits, b.digits, a_step)
   } else if a.exponent > b.exponent {
     // The smaller number can't have the coarser step.
     steps_grow_tenfold(b.exponent, a.exponent)
-    if b_scaled < 10_000 * b_unit {
-      prove 1_000 * a_unit <= a_scaled
-      mul_monotonic(1_000 * a_unit, a_scaled, a_step)
-      mul_monotonic(10 * b_step, a_step, 1_000 * a_unit)
-      bound_carries(10_000 * b_step, a_scaled * a_step, a_unit, b_scaled * b_step, b_unit)
-      prove false
-    } else {
-      prove a_top >= 1_000 * a_bottom
-      prove a_top < 1_000_000_000_000_000 * a_bottom
-      prove false
-    }
   } else {
     // A power of ten lies between the two, and neither is rounded past it.
     steps_grow_tenfold(a.exponent, b.exponent)
     prove b.digits >= 1_000
     if a_scaled < 10_000 * a_unit {
       prove a.digits <= 10_000
-      prove a.digits * a_step <= 1_000 * b_step
     } else {
       prove a.exponent == 0 and a.digits <= 1_000_000_000_000_000
-      prove b_top >= 1_000 * b_bottom
-      prove b_top >= 1_000_000_000_000_000 * b_bottom
       prove b_up > 100_000_000_000
-      prove ten_to(11) == 100_000_000_000 by { unfold big.power(10, 11) 12 }
-      if b.exponent < 11 { steps_grow_tenfold(b.exponent, 11) }
+      prove ten_to(11) == 100_000_000_000
       if b.exponent > 11 { steps_grow_tenfold(11, b.exponent) }
       prove a.digits * a_step <= 1_000 * b_step
     }
-
-    mul_monotonic(1_000, b.digits, b_step)
   }
 }
 
@@ -197,9 +177,5 @@ proof fn steps_grow_tenfold(low: Int, high: Int) {
 
   claim 10 * ten_to(low) * ten_to(-high) <= ten_to(high) * ten_to(-low)
 
-  if low >= 0 {
-    big.exponents_add(10, low, high - low)
-  } else if high <= 0 {
-    big.exponents_add(10, -high, high - low)
-  }
+  if high <= 0 { big.exponents_add(10, -high, high - low) }
 }

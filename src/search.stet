@@ -273,7 +273,6 @@ fn best_match(gels: [Gel], routes: Routes, lamp: Kelvin, wanted: Int, total: Int
     }
   }
 
-  prove is_pile(best, gels, reached, routes[total])
   kelvin = temperature.shifted(lamp, reached) else panic("only totals in range were kept")
   Match { stack: strongest_first(best, gels), kelvin, miss: reached - wanted }
 }
@@ -353,20 +352,8 @@ fn add_sheet(piles: Piles, gels: [Gel], routes: Routes, left: Int) -> Piles {
 
   var thicker = Piles()
   for from, pile in piles {
-    invariant every rest, kept in thicker {
-      routes.get(rest) == left and is_on_top(kept, rest, piles, gels)
-    }
-
-    invariant every done, under in piles {
-      _rest.has(done) or is_tried(thicker, done, under, gels, routes, left)
-    }
-
     spec before = thicker
     for at, gel in gels {
-      invariant every rest, kept in thicker {
-        routes.get(rest) == left and is_on_top(kept, rest, piles, gels)
-      }
-
       invariant every rest, kept in before {
         thicker.has(rest) and thicker[rest].light.value() >= kept.light.value()
       }

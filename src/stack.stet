@@ -118,7 +118,6 @@ pub proof fn percent_is_at_most_each_gels(stack: [Gel], gel: Gel) {
   claim is_at_most(share_passed(stack).percent(), share_passed([gel]).percent())
 
   (all, one) = (share_passed(stack), share_passed([gel]))
-  prove one.passed.value() == gel.transmission.units and one.whole.value() == all_light
   ratio.rounding_keeps_order(
     all.percent(),
     100 * all.passed.value(),

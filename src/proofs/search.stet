@@ -228,8 +228,6 @@ proof fn pile_grows(pile: Pile, rest: Int, piles: Piles, gels: [Gel], total: Int
   gel = gels[pile.picks[pile.picks.size - 1]]
   under = stack_of(piles[rest + gel.shift], gels)
   prove stack_of(pile, gels) == under + [gel]
-  stack.light_without(stack_of(pile, gels), under.size)
-  prove stack_of(pile, gels).without(under.size) == under
 }
 
 proof fn can_still_match(
@@ -259,6 +257,8 @@ proof fn can_still_match(
       (under, on_top) = (piles[from].light.value(), thicker[from - choice.shift].light.value())
       prove under * rest[at].transmission.units <= on_top
       mul_monotonic(under * rest[at].transmission.units, on_top, light_of(rest.without(at)))
+
+      // With that sheet moved to the pile, the others still finish it.
       prove is_finished_by(rest.without(at), thicker, gels, left, light)
     }
   }
