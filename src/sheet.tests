@@ -27,6 +27,11 @@ test "a caption names the gels, and what they do" {
   expect caption(row_of(3_200, [full_blue])) == ["FULL CTB", "-137 MIREDS, PASSES 34%"]
 }
 
+test "a gel and a half isn't labeled as eleven halves" {
+  name: Text = each("1½ CTB", "1¹\u{2044}₂ CTB", "1\n1/2\tCTB")
+  expect caption(row_of(3_200, [Gel { ..full_blue, name }]))[0] == "1 1/2 CTB"
+}
+
 test "a long name is wrapped, and none of it is lost" {
   row = row_of(3_200, [Gel { ..full_blue, name: "Very {"x".repeat(60)}" }])
   expect caption(row)[..4] == ["VERY", "X".repeat(29), "X".repeat(29), "XX"]
