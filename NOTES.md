@@ -26,4 +26,4 @@
 - `light` reads no gel list unless it's given gels. Without a distance it converts only between lux and foot-candles, and `--beam` is refused.
 - Light and percentages are printed to four significant digits, or as a whole number from 1,000 up to 10^15. A half rounds up, as it does for mireds. Below 0.0001 and from 10^15 up they have an exponent, so only a stack that passes no light shows 0%. A conversion that's too large or too small for a float is refused.
 - A row of `sheet` is a line of CSV, so a name that has a comma goes in double quotes. If any row is refused, nothing is saved.
-- A sheet's white is daylight of about 6,500 K. Its labels are in capitals without accents, with ? for a character that the font lacks.
+- A sheet's white is daylight of about 6,500 K. Its labels are in capitals without accents, with ? for a character that the font lacks. A fraction is set apart from a number beside it, so 1½ is drawn as 1 1/2.

@@ -27,13 +27,37 @@ fn read_glyphs(text: Str) -> Map<Char, Glyph> {
 
 // Text as this font can show it: in capitals, without accents, and with ? for what the font lacks.
 pub fn spell(text: Str) -> Text {
-  var spelled = ""
-  for letter in unicode.upper(unicode.nfkd(text)).replace("\u{2044}", "/").chars {
-    if unicode.char_width(letter) == 0 { continue }
-    spelled.push_char(if glyphs.has(letter) { letter } else { '?' })
+  var spelled = "", previous = ' '
+  for letter in text.chars {
+    shown = spell_letter(letter)
+
+    // The font has one size of digit, so 1½ needs a space, or it would read as 11/2.
+    digits_meet = spelled.bytes.last() is some('0'..='9') and shown.bytes.first() is some('0'..='9')
+    if digits_meet and not are_in_one_number(previous, letter) { spelled.push(' ') }
+
+    spelled.add(shown)
+    previous = letter
   }
 
   spelled
+}
+
+fn spell_letter(letter: Char) -> Text {
+  if letter.is_space() { return " " }
+
+  var spelled = ""
+  for plain in unicode.upper(unicode.nfkd("{letter}")).replace("\u{2044}", "/").chars {
+    if unicode.char_width(plain) == 0 { continue }
+    spelled.push_char(if glyphs.has(plain) { plain } else { '?' })
+  }
+
+  spelled
+}
+
+// Whether both are ordinary digits, or both are raised ones, or both are lowered ones.
+fn are_in_one_number(a: Char, b: Char) -> Bool {
+  (unicode.is_digit(a) and unicode.is_digit(b))
+    or ["⁰¹²³⁴⁵⁶⁷⁸⁹", "₀₁₂₃₄₅₆₇₈₉"].any(digits => digits.contains("{a}") and digits.contains("{b}"))
 }
 
 pub fn glyphs_of(text: Str) -> List<Glyph> { spell(text).char_list().map(letter => glyphs[letter]) }
