@@ -14,6 +14,16 @@ test "reads what a spreadsheet saves" {
   expect parse(text).gels() == [Gel { name: "Straw, pale", shift: 26, transmission: 1 }]
 }
 
+test "an empty row is ignored, above the headings too" {
+  row = each(" ", "\t", ",", ",,", ",,,")
+  expect parse("{row}\n{headings}a,1,0.5\n{row}\nb,2,0.5\n").gels().size == 2
+}
+
+test "other columns are ignored, even if they share a heading" {
+  expect parse("name,Lee,size,Rosco,Size,shift,transmission\na,201,48,3202,24,1,0.5").gels()
+    == [Gel { name: "a", shift: 1, transmission: 0.5 }]
+}
+
 test "finds a gel by its whole name, in any case" {
   list = parse("{headings}Full CTB,-137,0.34\n")
   expect list.find(" full ctb")?.shift == -137
