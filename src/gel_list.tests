@@ -64,3 +64,44 @@ test "a damaged list is read or refused, and never crashes" (position: u8, new_b
   bytes[Int(position) % bytes.size] = new_byte
   _ = parse(bytes.utf8_lossy()) catch BadList(_) { return }
 }
+
+table Heading  | text: Str      | cell: Str {
+  name         | "Name"         | "a"
+  shift        | "Shift"        | "-26"
+  transmission | "Transmission" | "0.5"
+  note         | "note"         | "7"
+  loud_note    | " NOTE"        | "0.25"
+  untitled     | ""             | "b"
+  space        | " "            | ""
+}
+
+// Each Bool is a cell, which is empty or holds a space.
+fn empty_rows(rows: [List<Bool>]) -> Text {
+  rows.map(row => "{row.map(has_space => if has_space { " " } else { "" }).join(",")}\n").join("")
+}
+
+test "only the three columns and the rows that hold something decide what's read" (
+  others: List<(Heading, u8)>,
+  above: List<List<Bool>>,
+  between: List<List<Bool>>,
+  below: List<List<Bool>>,
+) {
+  var layout: List<Heading> = [:name, :shift, :transmission]
+  for (heading, at) in others.first_items(4) { layout.insert(Int(at) % (layout.size + 1), heading) }
+  top = empty_rows(above) + layout.map(column => column.text).join(",") + "\n" + empty_rows(between)
+  row = layout.map(column => column.cell).join(",")
+
+  // There's no telling which of two columns is meant.
+  if layout.count(column => column is :name | :shift | :transmission) > 3 {
+    expect parse(top + row) fails BadList { line: above.size + 1, .. }
+    return
+  }
+
+  expect parse("{top}{row}\n{empty_rows(below)}").gels()
+    == [Gel { name: "a", shift: -26, transmission: 0.5 }]
+
+  // A cell too many or too few may have moved the others, as a decimal comma does.
+  for faulty in ["{row},5", layout[1..].map(column => column.cell).join(",")] {
+    expect parse(top + faulty) fails BadList { line: above.size + between.size + 2, .. }
+  }
+}
