@@ -8,7 +8,8 @@ pub type GelList { by_name: Map<Text, Gel> }
 
 pub data BadList { line: Int, reason: Text }
 
-const columns = ["name", "shift", "transmission"]
+// Where a row has each of a gel's cells, and how many cells it has in all.
+data Columns { name: Int, shift: Int, transmission: Int, count: Int }
 
 pub fn parse(text: Str) -> GelList {
   read_rows(text) catch csv.ParseError(e) {
@@ -17,17 +18,13 @@ pub fn parse(text: Str) -> GelList {
 }
 
 fn read_rows(text: Str) -> GelList {
-  var reader = csv.named_reader(text, ','), by_name = Map<Text, Gel>()
-  reader.rename_columns(name => unicode.name_key(name))
-  if not columns.all(column => reader.names.has(column)) {
-    fail BadList { line: 1, reason: "expected the headings {columns.join(",")}" }
-  }
+  // csv.named_reader would refuse some of the rows and columns that are to be ignored.
+  var reader = csv.reader(text, ','), by_name = Map<Text, Gel>()
+  if not next_filled_row(edit reader) { fail missing_headings(1) }
 
-  while reader.next() {
-    // A spreadsheet saves an empty row as commas.
-    if reader.row.all(cell => cell.is_blank()) { continue }
-
-    gel = read_gel(reader)
+  columns = read_headings(reader.row, reader.line)
+  while next_filled_row(edit reader) {
+    gel = read_gel(reader.row, columns, reader.line)
     key = unicode.name_key(gel.name)
     if by_name.has(key) {
       fail BadList { line: reader.line, reason: "\"{gel.name}\" is already in the list" }
@@ -39,24 +36,54 @@ fn read_rows(text: Str) -> GelList {
   GelList { by_name }
 }
 
-fn read_gel(reader: csv.Reader) -> Gel {
-  line = reader.line
-  name = cell(reader, "name")
+// A spreadsheet saves an empty row as commas.
+fn next_filled_row(edit reader: csv.Reader) -> Bool {
+  while reader.next() {
+    if not reader.row.all(cell => cell.is_blank()) { return true }
+  }
+
+  false
+}
+
+fn missing_headings(line: Int) -> BadList {
+  BadList { line, reason: "expected the headings name,shift,transmission" }
+}
+
+fn read_headings(row: [Text], line: Int) -> Columns {
+  headings = row.map(heading => unicode.name_key(heading))
+  Columns {
+    name: find_column(headings, "name", line),
+    shift: find_column(headings, "shift", line),
+    transmission: find_column(headings, "transmission", line),
+    count: headings.size,
+  }
+}
+
+fn find_column(headings: [Text], wanted: Str, line: Int) -> Int {
+  at = headings.find(wanted) else fail missing_headings(line)
+  if headings[at + 1..].has(wanted) {
+    fail BadList { line, reason: "two columns are headed \"{wanted}\"" }
+  }
+
+  at
+}
+
+fn read_gel(row: [Text], columns: Columns, line: Int) -> Gel {
+  if row.size != columns.count { fail csv.ParseError { line, kind: :wrong_cell_count } }
+
+  cells = row.map(cell => Text(unicode.trim(cell)))
+  name = cells[columns.name]
   if name.is_empty() { fail BadList { line, reason: "the gel has no name" } }
 
-  shift = read_shift(cell(reader, "shift"))
+  shift = read_shift(cells[columns.shift])
     else fail BadList { line, reason: "the shift has to be whole mireds, within a million of 0" }
 
-  transmission = read_transmission(cell(reader, "transmission")) else fail BadList {
+  transmission = read_transmission(cells[columns.transmission]) else fail BadList {
     line,
     reason: "the transmission has to be a number from 0 to 1, with at most 18 decimals",
   }
 
   Gel { name, shift, transmission }
-}
-
-fn cell(reader: csv.Reader, column: Str) -> Str {
-  unicode.trim(reader.get(column) else panic("the headings were checked"))
 }
 
 fn read_shift(text: Str) -> Shift? { Shift.of(try text.to_int()) }
