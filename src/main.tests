@@ -151,6 +151,21 @@ test "light reports numbers that it can't use" with scenarios {
   })
 }
 
+test "a gel whose name starts with a dash is counted or refused, and never dropped" with scenarios {
+  command = each("light 100lux", "through 3200")
+  with_gels(() => {
+    write_file("gels.csv", "name,shift,transmission\n-green,0,0.5\n-1/2 G,0,0.5\n-Red,0,0.5\n")
+
+    // This could be the gel, or -g with the file "reen".
+    refused = run_command("{command} -green --gels gels.csv")
+    expect refused.exit_code == 2 and refused.stdout == "" and refused.stderr.contains("--")
+
+    for gel in ["-- -green", "'-1/2 G'", "-Red"] {
+      expect run_command("{command} {gel}").stdout.contains(" 50%")
+    }
+  })
+}
+
 fn row_of(lamp: InRange, stacked: [Gel]) -> sheet.Row {
   sheet.Row.of(lamp, stacked) else panic("out of range")
 }
