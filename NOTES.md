@@ -20,6 +20,7 @@
 ## Other rules
 - Gel names and the list's headings match in any case. Two gels can't share a name. The columns may be in any order, and other columns and empty rows are ignored.
 - One faulty line refuses the whole gel list. Each gel's row has to have as many cells as the headings. A shift has to be within a million mireds of 0, which is the whole scale down to 1 K, and a transmission may have up to 18 decimals.
+- A gel's name may start with a dash. If it could be an option, as `-green` could be `-g reen`, it's refused unless it follows `--`. So `through` and `light` need a space in `-d 3m` and the like.
 - A temperature is whole kelvin above 0, and may end in K.
 - Only a stack's final result has to be in range, and not the steps on the way.
 - `nearest` leaves out stacks whose result is out of range, and refuses if that's all of them. Of equally near stacks it takes the one with the fewest sheets, and then the one that passes the most light.

@@ -18,12 +18,15 @@ data Options {
 }
 
 type Command =
-  | list  // print the gel list
-  | through(kelvin: Text, gel: List<Text>)  // show what a lamp becomes through gels
-  | nearest(kelvin: Text, target: Text)  // find the stack that comes nearest a target
-  | light(amount: Text, gel: List<Text>, ThrowOptions)  // convert an output: 5000lm, 800lux or 75fc
+  | list                                              // print the gel list
+  | through(kelvin: Text, gel: GelNames)              // show what a lamp becomes through gels
+  | nearest(kelvin: Text, target: Text)               // find the stack that comes nearest a target
+  | light(amount: Text, gel: GelNames, ThrowOptions)  // convert an output: 5000lm, 800lux or 75fc
   // save before-and-after swatches. A row is a lamp and its gels: "3200,Full CTB,1/8 CTO"
   | sheet(row: Rows, SheetOptions)
+
+// A name such as -green mustn't be taken for an option and its value.
+type GelNames = List<cli.AnyText>
 
 type Rows = List<Text> where it.size > 0
 
@@ -58,6 +61,8 @@ fn read_gel_list(path: Path) -> GelList {
   text = io.read_text(path) catch e { fail bad_input("can't read the gel list: {e}") }
   gel_list.parse(text) catch e { fail bad_input("line {e.line} of the gel list: {e.reason}") }
 }
+
+fn texts_of(names: GelNames) -> List<Text> { names.map(name => name.text()) }
 
 fn find_gels(list: GelList, names: [Text]) -> List<Gel> {
   names.map(name => list.find(name) else fail bad_input("\"{name}\" isn't in the gel list"))
@@ -154,7 +159,9 @@ fn run(options: Options) {
   list_path: Path = if options.gels is some(file) { file.path() } else { "gels.csv" }
   match options.command {
     :list => print(reports.gel_table(read_gel_list(list_path).gels()))
-    :through(lamp, names) => show_correction(read_gel_list(list_path), read_kelvin(lamp), names)
+    :through(lamp, names) => {
+      show_correction(read_gel_list(list_path), read_kelvin(lamp), texts_of(names))
+    }
     :nearest(lamp, target) => {
       show_nearest(read_gel_list(list_path), read_kelvin(lamp), read_kelvin(target))
     }
@@ -163,7 +170,7 @@ fn run(options: Options) {
       gels: List<Gel> = if names.is_empty() {
         []
       } else {
-        find_gels(read_gel_list(list_path), names)
+        find_gels(read_gel_list(list_path), texts_of(names))
       }
 
       show_light(output, read_throw(throw), gels)
