@@ -166,6 +166,15 @@ test "a gel whose name starts with a dash is counted or refused, and never dropp
   })
 }
 
+test "no command prints a name's control characters" with scenarios {
+  name = "Red\u{1b}[2J\u{202e}"
+  command = each("list", "through 5000 '{name}'", "nearest 5000 4000", "light 1lux '{name}'")
+  with_gels(() => {
+    write_file("gels.csv", "name,shift,transmission\n{name},50,0.5\n")
+    expect run_command(command).stdout.contains("Red\u{fffd}[2J\u{fffd}")
+  })
+}
+
 fn row_of(lamp: InRange, stacked: [Gel]) -> sheet.Row {
   sheet.Row.of(lamp, stacked) else panic("out of range")
 }
