@@ -1,4 +1,5 @@
 // The text that each command prints.
+import printf
 import unicode
 import ./figures { kelvin, measured, percent, signed, written }
 import ./light { Amount, Throw }
@@ -128,7 +129,8 @@ pub fn light_table(amounts: [Amount], throw: Throw?, gels: [Gel]) -> Text {
 
   var heading = describe_throw(throw)
   if not gels.is_empty() {
-    heading += "The gels ({stack_name(gels)}) pass {percent(share)} of the light.\n"
+    names = printf.replace_control_chars(stack_name(gels))
+    heading += "The gels ({names}) pass {percent(share)} of the light.\n"
     rows[0].push("Gelled")
     for at, amount in amounts { rows[at + 1].push(written(share.of_amount(amount.value))) }
   }
