@@ -46,6 +46,11 @@ test "light that's too faint for a float is refused, and not shown as none" {
   expect values(0, :lux, none) == ["0.000 lux", "0.000 foot_candles"]
 }
 
+test "an amount or a beam that has lost its digits in a float is refused" {
+  expect read_amount(each("1e-400lm", "-1e-400lux", "1.234e-322lm")) is none
+  expect values(1, :lumens, Throw { meters: 1e300, beam: 1e-320 }) fails TooExtreme {}
+}
+
 type Beam = Int where 1 <= it <= 360
 
 test "converting there and back gives the same amount" (
