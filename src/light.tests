@@ -51,6 +51,35 @@ test "an amount or a beam that has lost its digits in a float is refused" {
   expect values(1, :lumens, Throw { meters: 1e300, beam: 1e-320 }) fails TooExtreme {}
 }
 
+// Beyond a float's range, among the smallest floats, near where a square leaves it, and ordinary.
+const powers = [-400, -322, -310, -160, -20, -3, 20, 150, 300, 400]
+
+// The right answers are worked out as logarithms, which no size of number troubles.
+test "at any size, a conversion is right or is refused" {
+  (amount_power, meters_power, beam_power) = (each(powers), each(powers), each(powers[1..6]))
+  is_ordinary = [amount_power, meters_power, beam_power].all(power => power.abs() <= 20)
+  unit = each(Unit.all)
+  amounts = read_and_convert("1.234e{amount_power}{unit.symbols[0]}", meters_power, beam_power)
+  expect amounts is not none or not is_ordinary
+
+  // A narrow beam lights a disk, whose radius is the distance times half of the angle.
+  area = pi.log10() + 2 * (F64(meters_power + beam_power) + (pi / 360).log10())
+  lux_in_one = [-area, 0, -F64(0.09290304).log10()]
+  for converted in amounts else [] {
+    expected = F64(1.234).log10()
+      + F64(amount_power)
+      + lux_in_one[Int(unit)]
+      - lux_in_one[Int(converted.unit)]
+    expect (converted.value.log10() - expected).abs() < 1e-9
+  }
+}
+
+fn read_and_convert(amount: Str, meters_power: Int, beam_power: Int) -> List<Amount>? {
+  beam = try Degrees.of(try "1e{beam_power}".to_float())
+  throw = Throw { meters: try read_meters("1e{meters_power}m"), beam }
+  conversions(try read_amount(amount), throw) catch TooExtreme(_) { return none }
+}
+
 type Beam = Int where 1 <= it <= 360
 
 test "converting there and back gives the same amount" (
