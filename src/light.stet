@@ -20,10 +20,16 @@ pub data Throw { meters: F64, beam: Degrees }
 // A conversion whose numbers are too large or too small for a float.
 pub data TooExtreme {}
 
-// Reads a number that's followed by a unit's symbol, in any case.
+// Reads a number that's followed by a unit's symbol, in any case, if a float can hold it.
 fn number_before(text: Str, symbol: Str) -> F64? {
   lower = text.lower_ascii()
-  (try lower.strip_suffix(symbol)).trim().to_float()
+  written = (try lower.strip_suffix(symbol)).trim()
+  number = try written.to_float()
+
+  // to_float refuses a number that's too large, but drops the digits of one that's too small.
+  (digits, _) = written.cut('e')
+  is_zero = not digits.bytes.any(digit => digit is '1'..='9')
+  if is_zero or number.abs() >= F64.smallest_normal() { number } else { none }
 }
 
 // Reads "5000lm", "800lux" or "75fc".
@@ -47,7 +53,11 @@ pub fn read_meters(text: Str) -> F64? {
 
 // The square meters that the beam lights, which are a cap of the sphere around the lamp. The usual
 // form, with 1 - cos, loses its digits in a narrow beam.
-fn Throw.lit_area(self) -> F64 { 4 * pi * (@meters * (@beam / 4).to_radians().sin()).powi(2) }
+fn Throw.lit_area(self) -> F64 {
+  sine = (@beam / 4).to_radians().sin()
+  if sine < F64.smallest_normal() { fail TooExtreme {} }
+  4 * pi * (@meters * sine).powi(2)
+}
 
 // The lux that one of a unit gives. For a lumen, that depends on the throw.
 fn lux_per(unit: Unit, throw: Throw?) -> F64? {
