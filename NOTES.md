@@ -3,8 +3,11 @@
 ## Open questions
 - **Which way does a half round?** A million over 3,200 K is exactly 312.5, and the spec's "nearest" doesn't choose. Halves round up, so it's 313 mireds. Mireds go back to kelvin in the same way.
 - **What does a lamp become through gels that shift it by 0?** By way of whole mireds, 3,200 K would come back as 3,195 K. It keeps its own kelvin instead.
-- **Is "nearest a target" measured in mireds or in kelvin?** In mireds, since the eye sees equal steps in mireds as about equal.
+- **Is "nearest a target" measured in mireds or in kelvin?** In mireds, since the eye sees equal steps in mireds as about equal. They're whole mireds, so a lamp that's within one of the target may get a stack that looks worse: from 16,100 K (62) to 16,000 K (63), the nearest is four sheets that give 15,873 K (63).
 - **May a stack use a gel more than once?** Yes, as gel is cut from a roll.
+- **Should `nearest` stop at some number of sheets?** It has no limit, so that its last stack is the nearest of all. Real lamps and gels take a moment, but a stack of thousands of sheets takes seconds, and a far thicker one may never finish. With only a +5,600 gel and a -1 gel, 5,600 K to 3,200 K takes about 10 s. A limit would end that, and rule 5 would then hold only up to it.
+- **Should `sheet` refuse to replace a file that isn't a picture?** It only protects the gel list that this run reads. So `--gels other.csv --out gels.csv` replaces gels.csv without asking.
+- **Should a stack's name put quotes around a gel's?** It doesn't, so one sheet of a gel named "2 x CTB" reads like two of "CTB", and "Straw, pale" reads like two gels. The figures beside it are right either way.
 - **Does the gel list give transmissions?** The spec only names a name and a shift, but says that each gel has a transmission. The list has to give all three. A transmission of exactly 0 or 1 is allowed.
 - **Does the range of 1,000 to 20,000 K apply to the lamp too?** Only to results, so a 25,000 K sky can be corrected into range. A target is a result that's asked for, and a "before" swatch is one that's drawn, so both have to be in range.
 - **How do lumens become lux?** That takes a beam angle, which the spec doesn't mention. The light is spread evenly over a cone, which is the whole sphere unless an angle is given.

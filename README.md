@@ -21,7 +21,7 @@ What does a lamp become through these gels?
       1/8 CTO               +26     85%
     Result      4,950 K     202   28.9%
 
-Which stack comes nearest a target? Each row comes nearer than the one above, and takes more sheets, so stop at the first that's near enough. Miss is in mireds, and is positive if the result is too warm.
+Which stack comes nearest a target? Each row comes nearer than the one above, and takes more sheets, so stop at the first that's near enough. Miss is in whole mireds, and is positive if the result is too warm.
 
     $ mired nearest 5600 2700
     5,600 K to 2,700 K takes a shift of +191 mireds. The last stack is nearest.
@@ -49,18 +49,19 @@ What will it look like? Each row of the sheet is a lamp and its gels, with comma
 The exit code is 1 if a temperature is refused for being outside 1,000 to 20,000 K, 2 for a mistake in the command or the gel list, and 3 if the output couldn't be written. NOTES.md has the smaller rules.
 
 ## What's proved
-The proofs start from the gels and numbers that were read. They're about answers that are given, and don't rule out a crash or a long wait.
+The proofs start from the gels and numbers that were read. They're about answers that are given, and don't rule out a crash or a long wait. Nearness is measured in whole mireds.
 
 - A temperature's mireds are the whole number nearest a million divided by it, and shifted mireds go back to kelvin in the same way. Rounding never makes a warming stack cool a lamp, or a cooling one warm it.
 - A stack's shift is the sum of its gels' shifts, and its transmission is their exact product, which is never above the least transparent gel's. The order of the gels changes neither.
 - A stack's percentage, and what it leaves of the bare lumens, lux or foot-candles, are rounded just once from that exact product. The percentage is never above any of its gels', a gelled amount is never above the bare one, and neither is 0 if any light is left. A bar's lit length is the nearest whole number of pixels. These proofs stop at the rounded number, before it's written or drawn.
 - The calculation gives a result exactly when it's from 1,000 to 20,000 K. Each row of a sheet holds such a result, and it's the right one for that lamp and those gels. This stops before the row is drawn.
 - Of all stacks of your gels whose result is in range, none comes nearer the target than the one in the last row of `nearest`, and for each of them some row is as near with no more sheets. Each row is nearer and thicker than the one above, and no stack that's as near and as thick passes more light.
-- Each row of `nearest` is a stack of your gels, and its sheets, result, shift, miss and percentage are that stack's. The command prints the table that's made from those rows. The proof stops at laying them out under their headings.
-- The only file that the program changes is the sheet, which it saves only after checking that it isn't the gel list. That check is made on every run.
+- Each row of `nearest` is a stack of your gels, and its sheets, result, shift, miss and percentage are that stack's. If the command answers, it prints the table that's made from those rows. The proof stops at laying them out under their headings, and leaves out the line above the table.
+- The only file that the program changes is the sheet, which it saves only after checking that it isn't the gel list that it's using. That check is made on every run.
 
 ## What's only tested
 - Reading the gel list and the command line, and giving each command what was read.
+- That a command answers whenever its calculation has a result, and that `through` and `light` print what was calculated.
 - Writing numbers and the names of stacks as text, and putting them in their tables. The output of `through`, `nearest` and `light` is read back and checked on generated gel lists.
 - The conversions between lumens, lux and foot-candles of the bare lamp, which are done in floats.
 - The swatches' red, green and blue, which are within 1 in 255 of Planck's law at 14 temperatures from 1,000 to 20,000 K.
