@@ -1,16 +1,7 @@
 # Notes
 
 ## Open questions
-- **Which way does a half round?** A million over 3,200 K is exactly 312.5, and the spec's "nearest" doesn't choose. Halves round up, so it's 313 mireds. Mireds go back to kelvin in the same way.
-- **What does a lamp become through gels that shift it by 0?** By way of whole mireds, 3,200 K would come back as 3,195 K. It keeps its own kelvin instead.
-- **Is "nearest a target" measured in mireds or in kelvin?** In mireds, since the eye sees equal steps in mireds as about equal. They're whole mireds, so a lamp that's within one of the target may get a stack that looks worse: from 16,100 K (62) to 16,000 K (63), the nearest is four sheets that give 15,873 K (63).
-- **May a stack use a gel more than once?** Yes, as gel is cut from a roll.
-- **Should `nearest` stop at some number of sheets?** It has no limit, so that its last stack is the nearest of all. Real lamps and gels take a moment, but a stack of thousands of sheets takes seconds, and a far thicker one may never finish. With only a +5,600 gel and a -1 gel, 5,600 K to 3,200 K takes about 10 s. A limit would end that, and rule 5 would then hold only up to it.
-- **Should `sheet` refuse to replace a file that isn't a picture?** It only protects the gel list that this run reads. So `--gels other.csv --out gels.csv` replaces gels.csv without asking.
-- **Should a stack's name put quotes around a gel's?** It doesn't, so one sheet of a gel named "2 x CTB" reads like two of "CTB", and "Straw, pale" reads like two gels. The figures beside it are right either way.
-- **Does the gel list give transmissions?** The spec only names a name and a shift, but says that each gel has a transmission. The list has to give all three. A transmission of exactly 0 or 1 is allowed.
-- **Does the range of 1,000 to 20,000 K apply to the lamp too?** Only to results, so a 25,000 K sky can be corrected into range. A target is a result that's asked for, and a "before" swatch is one that's drawn, so both have to be in range.
-- **How do lumens become lux?** That takes a beam angle, which the spec doesn't mention. The light is spread evenly over a cone, which is the whole sphere unless an angle is given.
+None.
 
 ## Rules that must always hold
 1. A stack's shift is the sum of its gels' whole mireds, so the same gels give the same result in any order.
@@ -19,15 +10,33 @@
 4. A gel's transmission is from 0 to 1, and a stack's is the product of its gels'. So a stack never passes more light than its least transparent gel.
 5. No stack of my gels comes nearer the target than the one that I'm told is nearest.
 6. A sheet is saved whole or not at all, and never over my gel list.
+7. A plan never uses more sheets than I have, and each stack in it matches its lamp.
+8. A lamp goes unmatched only if my stock can't match it together with the matched lamps before it.
+9. In each row of a plan, the result and the percentage are what `through` gives for that lamp and stack.
 
 ## Other rules
+- Halves round up, so 3,200 K, which is 312.5 mireds, is 313. Mireds go back to kelvin in the same way.
+- Through gels that shift it by 0, a lamp keeps its own kelvin. By way of whole mireds, 3,200 K would come back as 3,195 K.
+- The range of 1,000 to 20,000 K applies to results, targets and "before" swatches. Any other lamp may be outside it, so a 25,000 K sky can be corrected into range.
+- Nearness is measured in whole mireds, so a lamp that's within one of the target may get a stack that looks worse: from 16,100 K (62) to 16,000 K (63), the nearest is four sheets that give 15,873 K (63).
+- A stack may use a gel more than once. Its name puts no quotes around a gel's, so one sheet of a gel named "2 x CTB" reads like two of "CTB".
+- The gel list has to give each gel's name, shift and transmission. A transmission of exactly 0 or 1 is allowed.
 - Gel names and the list's headings match in any case. Two gels can't share a name. The columns may be in any order, and other columns and empty rows are ignored.
 - One faulty line refuses the whole gel list. Each gel's row has to have as many cells as the headings. A shift has to be within a million mireds of 0, which is the whole scale down to 1 K, and a transmission may have up to 18 decimals.
 - A gel's name may start with a dash. If it could be an option, as `-green` could be `-g reen`, it's refused unless it follows `--`. So `through` and `light` need a space in `-d 3m` and the like.
 - A temperature is whole kelvin above 0, and may end in K.
 - Only a stack's final result has to be in range, and not the steps on the way.
 - `nearest` leaves out stacks whose result is out of range, and refuses if that's all of them. Of equally near stacks it takes the one with the fewest sheets, and then the one that passes the most light.
+- `nearest` has no limit on sheets. A stack of thousands takes seconds, and a far thicker one may never finish.
+- Only `plan` reads the `stock` column. A cell is whole sheets from 0, which all the lamps share, and a blank cell or no column is an endless roll. Any other cell, or a second such column, makes `plan` refuse the list and name the line.
+- In a plan, a stack matches a lamp if it has at most `--sheets` sheets, misses by at most `--within` mireds, has a result in range and passes some light. It may be empty. The better stack passes more light, exactly. Ties go to fewer sheets, then the smaller miss either way, then more sheets of the earliest listed gel on which they differ.
+- Going in order, a lamp is matched if the stock can match it together with the matched lamps before it, even if they must take dimmer stacks. Of the plans that match those lamps, `plan` takes the one with the best stack for the first, then for the second, and so on.
+- An unmatched lamp is `out of stock` if endless stock would match it, and otherwise has `no match`.
+- A lamp's name is all before the last `=`, and can't be empty. Two lamps may share one. It may start with a dash, but has to follow `--` if it could be an option, as `-green=3200` or `--sheet=2` could.
+- With the default options and the sample's gels, a plan for twelve lamps takes two seconds at most, whatever the stock.
+- `light` spreads the light evenly over a cone, which is the whole sphere unless an angle is given.
 - `light` reads no gel list unless it's given gels. Without a distance it converts only between lux and foot-candles, and `--beam` is refused.
 - Light and percentages are printed to four significant digits, or as a whole number from 1,000 up to 10^15. A half rounds up, as it does for mireds. Below 0.0001 and from 10^15 up they have an exponent, so only a stack that passes no light shows 0%. A conversion that's too large or too small for a float is refused.
 - A row of `sheet` is a line of CSV, so a name that has a comma goes in double quotes. If any row is refused, nothing is saved.
+- `sheet` protects only the gel list that this run reads, and replaces any other file without asking.
 - A sheet's white is daylight of about 6,500 K. Its labels are in capitals without accents, with ? for a character that the font lacks. A fraction is set apart from a number beside it, so 1½ is drawn as 1 1/2.
