@@ -2,27 +2,29 @@
 import csv
 import unicode
 import ./stack { Fraction, Gel, Shift, Transmission }
+import ./stock { Sheets, Stock }
 
 // The gels in the order of their file, by the keys of their names.
-pub type GelList { by_name: Map<Text, Gel> }
+pub type GelList { by_name: Map<Text, Gel>, pub readonly stock: Stock }
 
 pub data BadList { line: Int, reason: Text }
 
 // Where a row has each of a gel's cells, and how many cells it has in all.
-data Columns { name: Int, shift: Int, transmission: Int, count: Int }
+data Columns { name: Int, shift: Int, transmission: Int, stock: Int?, count: Int }
 
-pub fn parse(text: Str) -> GelList {
-  read_rows(text) catch csv.ParseError(e) {
+// Without `reads_stock`, that column is ignored like any other, and each gel is an endless roll.
+pub fn parse(text: Str, reads_stock: Bool = false) -> GelList {
+  read_rows(text, reads_stock) catch csv.ParseError(e) {
     fail BadList { line: e.line, reason: "{e.kind.message()}" }
   }
 }
 
-fn read_rows(text: Str) -> GelList {
+fn read_rows(text: Str, reads_stock: Bool) -> GelList {
   // csv.named_reader would refuse some of the rows and columns that are to be ignored.
-  var reader = csv.reader(text, ','), by_name = Map<Text, Gel>()
+  var reader = csv.reader(text, ','), by_name = Map<Text, Gel>(), stock: Stock = []
   if not next_filled_row(edit reader) { fail missing_headings(1) }
 
-  columns = read_headings(reader.row, reader.line)
+  columns = read_headings(reader.row, reader.line, reads_stock)
   while next_filled_row(edit reader) {
     gel = read_gel(reader.row, columns, reader.line)
     key = unicode.name_key(gel.name)
@@ -31,9 +33,10 @@ fn read_rows(text: Str) -> GelList {
     }
 
     by_name[key] = gel
+    stock.push(read_stock(reader.row, columns, reader.line))
   }
 
-  GelList { by_name }
+  GelList { by_name, stock }
 }
 
 // A spreadsheet saves an empty row as commas.
@@ -49,18 +52,19 @@ fn missing_headings(line: Int) -> BadList {
   BadList { line, reason: "expected the headings name,shift,transmission" }
 }
 
-fn read_headings(row: [Text], line: Int) -> Columns {
+fn read_headings(row: [Text], line: Int, reads_stock: Bool) -> Columns {
   headings = row.map(heading => unicode.name_key(heading))
   Columns {
-    name: find_column(headings, "name", line),
-    shift: find_column(headings, "shift", line),
-    transmission: find_column(headings, "transmission", line),
+    name: find_column(headings, "name", line) else fail missing_headings(line),
+    shift: find_column(headings, "shift", line) else fail missing_headings(line),
+    transmission: find_column(headings, "transmission", line) else fail missing_headings(line),
+    stock: if reads_stock { find_column(headings, "stock", line) } else { none },
     count: headings.size,
   }
 }
 
-fn find_column(headings: [Text], wanted: Str, line: Int) -> Int {
-  at = headings.find(wanted) else fail missing_headings(line)
+fn find_column(headings: [Text], wanted: Str, line: Int) -> Int? {
+  at = try headings.find(wanted)
   if headings[at + 1..].has(wanted) {
     fail BadList { line, reason: "two columns are headed \"{wanted}\"" }
   }
@@ -89,6 +93,19 @@ fn read_gel(row: [Text], columns: Columns, line: Int) -> Gel {
 fn read_shift(text: Str) -> Shift? { Shift.of(try text.to_int()) }
 
 fn read_transmission(text: Str) -> Transmission? { Transmission.of(try Fraction.read(text)) }
+
+// Returns none for an endless roll.
+fn read_stock(row: [Text], columns: Columns, line: Int) -> Sheets? {
+  cell = unicode.trim(row[try columns.stock])
+  if cell.is_empty() { return none }
+
+  read_sheets(cell) else fail BadList {
+    line,
+    reason: "the stock has to be whole sheets from 0, or blank for a roll",
+  }
+}
+
+fn read_sheets(text: Str) -> Sheets? { Sheets.of(try text.to_int()) }
 
 pub fn GelList.gels(self) -> List<Gel> { @by_name.values() }
 

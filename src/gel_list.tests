@@ -105,3 +105,32 @@ test "only the three columns and the rows that hold something decide what's read
     expect parse(top + faulty) fails BadList { line: above.size + between.size + 2, .. }
   }
 }
+
+const stock_headings = "name,shift,transmission,stock\n"
+
+test "stock is whole sheets, and a blank cell or no column is a roll" {
+  text = " STOCK,name,shift,transmission\n0,a,1,1\n,b,1,1\n,,,\n 12 ,c,1,1\n ,d,1,1\n"
+  expect parse(text, reads_stock: true).stock == [0, none, 12, none]
+  expect parse("{headings}a,1,1\n", reads_stock: true).stock == [none]
+}
+
+test "any other stock is refused, but only if stock is read" {
+  text = "{stock_headings}a,1,1,2\nb,1,1,{each("-1", "1.5", "2.0", "1e3", "plenty", "roll")}\n"
+  expect parse(text, reads_stock: true) fails BadList { line: 3, .. }
+  expect parse(text).gels().size == 2
+}
+
+test "a second stock column is refused, but only if stock is read" {
+  text = "\nname,Stock,shift,transmission,stock\na,1,1,1,1\n"
+  expect parse(text, reads_stock: true) fails BadList {
+    line: 2,
+    reason: "two columns are headed \"stock\"",
+  }
+
+  expect parse(text).gels().size == 1
+}
+
+test "the first faulty line is named, whichever cell is at fault" {
+  rows = each("a,1,1,x\nb,x,1,1", "a,x,1,1\nb,1,1,x", "a,1,1\nb,1,1,x")
+  expect parse(stock_headings + rows, reads_stock: true) fails BadList { line: 2, .. }
+}
