@@ -31,3 +31,8 @@ fn with_point(digits: Int, places: Int) -> Text {
 pub fn measured(x: F64) -> Text { written(Ratio.of_float(x).figure()) }
 
 pub fn percent(share: Share) -> Text { "{written(share.percent())}%" }
+
+pub fn stops(share: Share) -> Text {
+  tenths = share.tenths_of_stops() else panic("stops are only given for a stack that passes light")
+  "{tenths / 10}.{tenths % 10}"
+}

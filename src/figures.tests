@@ -10,9 +10,11 @@ test "a measurement keeps four digits, or all of its whole ones" {
     == ["0", "2.5", "10.76", "1000", "123457", "0.001234", "1e-09", "1e+20"]
 }
 
-fn percent_of(transmissions: [Transmission]) -> Text {
-  percent(share_passed(transmissions.map(transmission => Gel { name: "", shift: 0, transmission })))
+fn share_of(transmissions: [Transmission]) -> Share {
+  share_passed(transmissions.map(transmission => Gel { name: "", shift: 0, transmission }))
 }
+
+fn percent_of(transmissions: [Transmission]) -> Text { percent(share_of(transmissions)) }
 
 test "a percentage is the exact product, rounded once" {
   expect percent_of([0.55]) == "55%"
@@ -46,4 +48,26 @@ test "a measurement is written as C's printf writes it" (digits: Digits, exponen
     expect measured(x)
       == if 1e3 <= x < 1e15 { x.to_fixed(0) } else { printf.format_double(x, 'g', 4) }
   }
+}
+
+fn stops_of(transmissions: [Transmission]) -> Text { stops(share_of(transmissions)) }
+
+test "stops are the light that's lost, to one decimal" {
+  expect stops_of([]) == "0.0" and stops_of([1]) == "0.0"
+  expect stops_of([0.34]) == "1.6"
+  expect stops_of([0.5, 0.25]) == "3.0"
+  expect stops_of(List.filled(4, Transmission(0.000000000000000001))) == "239.2"
+}
+
+// A quarter of a stop passes 0.84089641525371454303.
+test "stops are rounded from the exact light, even where floats can't tell" {
+  expect stops_of([0.840896415253714544]) == "0.2"
+  expect stops_of([0.840896415253714543]) == "0.3"
+}
+
+type Thousandths = Int where 1 <= it <= 1_000
+
+test "stops agree with a logarithm" (drawn: [Thousandths; 2]) {
+  stacked = drawn.map(n => Transmission(stack.Fraction.units(n * 1_000_000_000_000_000)))
+  expect stops_of(stacked) == (1e6 / F64(drawn[0] * drawn[1])).log2().to_fixed(1)
 }

@@ -93,6 +93,13 @@ pub fn Share.of_bar(self, pixels: Size) -> Int {
   Ratio.whole(pixels).times(@passed, @whole).nearest_whole()
 }
 
+// The light that's lost, to the nearest tenth of a stop, or none if all of it is. That's n tenths
+// if the loss to the 20th power is from 2^(2n - 1) up to 2^(2n + 1), so no float is needed.
+pub fn Share.tenths_of_stops(self) -> Int? {
+  loss = try @whole.pow(20).div_rem_floor(@passed.pow(20))
+  loss.quotient.magnitude.bit_length() / 2
+}
+
 pub proof fn order_leaves_color_alone(lamp: Kelvin, a: [Gel], b: [Gel]) {
   require is_permutation(a, b)
 
