@@ -11,7 +11,7 @@ pub type Fraction = Decimal(18)
 pub type Transmission = Fraction where 0 <= it <= 1
 
 // A Transmission of 1, in its units.
-const all_light = Fraction(1).units
+pub const all_light = Fraction(1).units
 
 pub data Gel { name: Text, shift: Shift, transmission: Transmission }
 
