@@ -7,3 +7,20 @@ pub type Stock = List<Sheets?>
 
 // A stack, as the position of each sheet's gel in the list.
 pub type Picks = List<Int>
+
+pub fn can_cut(stock: Stock, picks: [Int]) -> Bool {
+  picks.all(at => if stock[at] is some(left) {
+    picks.count(each => each == at) <= left
+  } else {
+    true
+  })
+}
+
+pub fn after_cutting(stock: Stock, picks: [Int]) -> Stock {
+  var rest = stock
+  for at in picks {
+    if rest[at] is some(left) { rest[at] = left - 1 }
+  }
+
+  rest
+}

@@ -1,0 +1,153 @@
+import ./matching { Thickness, Tolerance }
+import ./stack { Fraction, Shift, Transmission }
+
+fn gel(shift: Shift, transmission: Transmission) -> Gel { Gel { name: "", shift, transmission } }
+
+// 5,000 K needs a shift of 50 to reach this, and 4,444 K needs 25.
+const goal = Goal { target: 4_000, within: 0, sheets: 3 }
+
+test "a lamp gives up its best stack if a later one needs it" {
+  gels = [gel(25, 0.9), gel(50, 0.5)]
+  expect make(gels, [2, 1], [5_000], goal) == Plan { outcomes: [:matched([0, 0])], left: [0, 1] }
+  expect make(gels, [2, 1], [5_000, 4_444], goal)
+    == Plan { outcomes: [:matched([1]), :matched([0])], left: [1, 0] }
+}
+
+test "a lamp is never left out for the sake of later ones" {
+  expect make([gel(25, 0.9)], [2], [5_000, 4_444, 4_444], goal).outcomes
+    == [:matched([0, 0]), :out_of_stock, :out_of_stock]
+}
+
+test "an unmatched lamp takes nothing from those after it" {
+  expect make([gel(25, 0.9)], [1], [5_000, 9_000, 4_444, 4_000], goal)
+    == Plan { outcomes: [:out_of_stock, :no_match, :matched([0]), :matched([])], left: [0] }
+}
+
+test "a roll never runs out" {
+  expect make([gel(25, 0.9)], [none], List.filled(12, Kelvin(5_000)), goal)
+    == Plan { outcomes: List.filled(12, Outcome.matched([0, 0])), left: [none] }
+}
+
+// The slow model follows the ticket's words, and tries every plan. It counts a stack's sheets of
+// each gel, and its transmissions are in tenths.
+data ModelGel { shift: Int, tenths: Int, stock: Int? }
+
+type Counts = List<Int>
+
+fn nearest_reciprocal(n: Int) -> Int { (2_000_000 + n) / (2 * n) }
+
+fn every_stack(gel_count: Int, sheets: Int) -> List<Counts> {
+  if gel_count == 0 { return [[]] }
+
+  List
+    .filled_by(sheets + 1, n => every_stack(gel_count - 1, sheets - n).map(rest => rest + [n]))
+    .flat_map(stacks => stacks)
+}
+
+// The smaller rank is the better stack, and one that doesn't match has none.
+fn model_rank(counts: Counts, gels: [ModelGel], lamp: Int, wanted: Goal) -> List<Int>? {
+  var shift = 0, light = 10.pow(4 - counts.sum())
+  for at, count in counts {
+    shift += count * gels[at].shift
+    light *= gels[at].tenths.pow(count)
+  }
+
+  mireds = nearest_reciprocal(lamp) + shift
+  distance = (mireds - nearest_reciprocal(wanted.target)).abs()
+  if mireds <= 0 or light == 0 or distance > wanted.within { return none }
+
+  kelvin = if shift == 0 { lamp } else { nearest_reciprocal(mireds) }
+  if not (1_000 <= kelvin <= 20_000) { return none }
+  [-light, counts.sum(), distance] + counts.map(count => -count)
+}
+
+fn is_in_stock(stacks: [Counts], gels: [ModelGel]) -> Bool {
+  for at, one in gels {
+    if one.stock is some(sheets) and stacks.sum(counts => counts[at]) > sheets { return false }
+  }
+
+  true
+}
+
+// Tries plans in order, from the best for the first lamp, so the first that's in stock is the one.
+fn first_plan(taken: List<Counts>, ranked: [List<Counts>], gels: [ModelGel]) -> List<Counts>? {
+  if not is_in_stock(taken, gels) { return none }
+
+  stacks = ranked.first() else return taken
+  for counts in stacks {
+    if first_plan(taken + [counts], ranked[1..], gels) is some(found) { return found }
+  }
+
+  none
+}
+
+fn model_plan(gels: [ModelGel], lamps: [Kelvin], wanted: Goal) -> Plan {
+  var outcomes = List<Outcome>(), ranked = List<List<Counts>>(), matched = List<Int>()
+  for at, lamp in lamps {
+    stacks = every_stack(gels.size, wanted.sheets)
+      .filter(counts => model_rank(counts, gels, lamp, wanted) is not none)
+      .sorted_by(counts => model_rank(counts, gels, lamp, wanted) else [])
+
+    outcomes.push(if stacks.is_empty() { :no_match } else { :out_of_stock })
+    if first_plan([], ranked + [stacks], gels) is not none {
+      ranked.push(stacks)
+      matched.push(at)
+    }
+  }
+
+  best = first_plan([], ranked, gels) else panic("there was a plan")
+  for at, counts in best {
+    picks = List.filled_by(gels.size, one => List.filled(counts[one], one)).flat_map(part => part)
+    outcomes[matched[at]] = :matched(picks)
+  }
+
+  left = List.filled_by(gels.size, at => {
+    gels[at].stock.map(sheets => stock.Sheets(sheets - best.sum(counts => counts[at])))
+  })
+
+  Plan { outcomes, left }
+}
+
+fn expect_as_modeled(drawn: [ModelGel], lamps: [Kelvin], wanted: Goal) {
+  gels = drawn.map(one => gel(one.shift, Fraction.units(one.tenths * 100_000_000_000_000_000)))
+  sheets = drawn.map(one => one.stock.map(count => stock.Sheets(count)))
+  expect make(gels, sheets, lamps, wanted) == model_plan(drawn, lamps, wanted)
+}
+
+type Step = Int where -3 <= it <= 5
+type Tenths = Int where 0 <= it <= 10
+
+// 4 stands for a roll.
+type Supply = Int where 0 <= it <= 4
+
+fn model_gels(drawn: [(Step, Tenths, Supply)], mireds_per_step: Int) -> List<ModelGel> {
+  drawn.map(((step, tenths, sheets)) => ModelGel {
+    shift: step * mireds_per_step,
+    tenths,
+    stock: if sheets == 4 { none } else { sheets },
+  })
+}
+
+// Shifts that are drawn freely seldom match. These often do, so that stacks tie and lamps compete.
+test "a plan is the one that trying every plan finds" (
+  drawn: [(Step, Tenths, Supply); 5],
+  needs: [Step; 5],
+  sheets: Thickness,
+) {
+  lamps = needs.map(step => Kelvin(1_000_000 / (240 - 10 * step)))
+  for within in [0, 10] {
+    expect_as_modeled(model_gels(drawn, 10), lamps, Goal { target: 4_000, within, sheets })
+  }
+}
+
+test "so it is at each end of the range, with lamps beyond it" (
+  drawn: [(Step, Tenths, Supply); 3],
+  offsets: [i8; 3],
+  within: Tolerance,
+  sheets: Thickness,
+) {
+  for (target, kelvin_per_offset) in [(1_000, 1), (20_000, 100)] {
+    lamps = offsets.map(offset => Kelvin(target + Int(offset) * kelvin_per_offset))
+    expect_as_modeled(model_gels(drawn, 7), lamps, Goal { target, within, sheets })
+  }
+}
