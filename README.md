@@ -1,6 +1,6 @@
 # mired
 
-A calculator for color-correction gels. It adds their shifts in mireds, finds the stack that comes nearest a target, converts between lumens, lux and foot-candles, and saves before-and-after swatches as PPM.
+A calculator for color-correction gels. It adds their shifts in mireds, finds the stack that comes nearest a target, plans the gels for a whole set, converts between lumens, lux and foot-candles, and saves before-and-after swatches as PPM.
 
 Build it with `stet build -o tmp/mired`. The examples run in this folder, with `tmp` on your PATH.
 
@@ -10,6 +10,8 @@ Gels come from `gels.csv` in the current folder, or from `--gels FILE`. The one 
     name,shift,transmission
     Full CTB,-137,0.34
     1/8 CTO,+26,0.85
+
+For `plan`, you may add a `stock` column with the whole sheets that you have. A blank cell, or no column, is an endless roll.
 
 ## Commands
 What does a lamp become through these gels?
@@ -32,6 +34,21 @@ Which stack comes nearest a target? Each row comes nearer than the one above, an
          3  2,695 K   +192    +1   49.3%  3 x 1/4 CTO
          5  2,703 K   +191     0  23.95%  2 x 1/2 CTO, 1/4 CTB, 1/8 CTO, 1/8 CTB
 
+Which gels go on which lamp? Give a target and 1 to 12 lamps, most important first, each as `KELVIN` or `NAME=KELVIN`. Each lamp gets the brightest stack that's near enough, unless the stock then couldn't match a later lamp. A stack may miss by `--within` mireds (0 to 50, default 5) and have up to `--sheets` sheets (0 to 4, default 3). Stops are the light that's lost.
+
+    $ mired plan 3200 window=5600 fill=4300 3200
+    Target 3,200 K, miss at most 5, sheets at most 3.
+    Lamp       Bare   Result  Miss  Passes  Stops  Stack
+    window  5,600 K  3,185 K    +1  60.35%    0.7  1/2 CTO, 1/8 CTO
+    fill    4,300 K  3,215 K    -2  61.41%    0.7  3 x 1/8 CTO
+    3       3,200 K  3,200 K     0    100%    0.0  no gels
+
+    Gel      Sheets  Left
+    1/8 CTO       4  roll
+    1/2 CTO       1  roll
+
+A lamp that can't be matched along with those before it gets no gels. It's `out of stock` if more sheets would match it, and otherwise has `no match`.
+
 How much light is left? Give an amount in `lm`, `lux` or `fc`, and a distance in `m` or `ft`. Without `--beam`, the lamp shines in all directions.
 
     $ mired light 5000lm "Full CTB" --distance 3m --beam 40
@@ -46,7 +63,7 @@ What will it look like? Each row of the sheet is a lamp and its gels, with comma
 
     $ mired sheet "3200,Full CTB" "5600,1/2 CTO,1/4 CTO" --out tmp/swatches.ppm
 
-The exit code is 1 if a temperature is refused for being outside 1,000 to 20,000 K, 2 for a mistake in the command or the gel list, and 3 if the output couldn't be written. NOTES.md has the smaller rules.
+The exit code is 1 if a temperature is refused for being outside 1,000 to 20,000 K, 2 for a mistake in the command or the gel list, 3 if the output couldn't be written, and 4 if a plan was printed but leaves a lamp unmatched. NOTES.md has the smaller rules.
 
 ## What's proved
 The proofs start from the gels and numbers that were read. They're about answers that are given, and don't rule out a crash or a long wait. Nearness is measured in whole mireds.

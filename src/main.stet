@@ -6,6 +6,8 @@ import system
 import ./figures
 import ./gel_list { GelList }
 import ./light
+import ./matching { Goal, Thickness, Tolerance }
+import ./plan
 import ./reports
 import ./sheet
 import ./stack { Gel }
@@ -24,11 +26,21 @@ type Command =
   | light(amount: Text, gel: GelNames, ThrowOptions)  // convert an output: 5000lm, 800lux or 75fc
   // save before-and-after swatches. A row is a lamp and its gels: "3200,Full CTB,1/8 CTO"
   | sheet(row: Rows, SheetOptions)
+  // share your stock among lamps, most important first. A lamp is KELVIN or NAME=KELVIN
+  | plan(target: Text, lamp: Lamps, PlanOptions)
 
 // A name such as -green mustn't be taken for an option and its value.
 type GelNames = List<cli.AnyText>
 
+// Nor must a lamp such as -green=3200.
+type Lamps = List<cli.AnyText> where 1 <= it.size <= 12
+
 type Rows = List<Text> where it.size > 0
+
+data PlanOptions {
+  within: Tolerance = 5,  // how far a lamp may miss the target
+  sheets: Thickness = 3,  // the most sheets on one lamp
+}
 
 data SheetOptions {
   out: cli.File,  // the PPM file to save
@@ -40,6 +52,8 @@ data ThrowOptions {
 } where beam is none or distance is not none, "--beam needs a --distance"
 
 Options is cli.Cli { gels as "-g --gels FILE", command as "COMMAND" }
+
+PlanOptions is cli.Cli { within as "--within MIREDS", sheets as "--sheets N" }
 
 SheetOptions is cli.Cli { out as "-o --out FILE" }
 
@@ -53,13 +67,18 @@ table Problem  | exit_code: u8 {
   output_lost  | 3
 }
 
+// A plan that leaves a lamp out is still an answer, so it isn't a Problem.
+const unmatched_exit_code: u8 = 4
+
 type Failure { problem: Problem, message: Text }
 
 fn bad_input(message: Str) -> Failure { Failure { problem: :bad_input, message } }
 
-fn read_gel_list(path: Path) -> GelList {
+fn read_gel_list(path: Path, reads_stock: Bool = false) -> GelList {
   text = io.read_text(path) catch e { fail bad_input("can't read the gel list: {e}") }
-  gel_list.parse(text) catch e { fail bad_input("line {e.line} of the gel list: {e.reason}") }
+  gel_list.parse(text, reads_stock) catch e {
+    fail bad_input("line {e.line} of the gel list: {e.reason}")
+  }
 }
 
 fn texts_of(names: GelNames) -> List<Text> { names.map(name => name.text()) }
@@ -77,6 +96,10 @@ fn out_of_range(subject: Str) -> Failure {
   lowest = figures.kelvin(temperature.lowest_kelvin)
   highest = figures.kelvin(temperature.highest_kelvin)
   Failure { problem: :out_of_range, message: "{subject} is outside {lowest} to {highest}" }
+}
+
+fn target_in_range(wanted: Kelvin) -> InRange {
+  InRange.of(wanted) else fail out_of_range("the target of {figures.kelvin(wanted)}")
 }
 
 fn result_out_of_range(lamp: Kelvin, gels: [Gel]) -> Failure {
@@ -104,10 +127,42 @@ fn show_nearest(list: GelList, lamp: Kelvin, wanted: Kelvin) {
       and io.printed() == answer.bytes
   }
 
-  target = InRange.of(wanted) else fail out_of_range("the target of {figures.kelvin(wanted)}")
+  target = target_in_range(wanted)
   answer = reports.match_table(list.gels(), lamp, target)
     else fail out_of_range("{figures.kelvin(lamp)} through any of these gels")
   print(answer)
+}
+
+fn read_lamps(texts: [Text]) -> List<plan.Lamp> {
+  var lamps = List<plan.Lamp>()
+  for at, text in texts {
+    if is_mistyped_option(text) { fail bad_input("unknown option {text.cut('=').0}") }
+
+    (name, kelvin) = match text.cut_last('=') {
+      (before, some(after)) => (Text(before), after)
+      (_, none) => ("{at + 1}", text[..])
+    }
+
+    if name.is_empty() { fail bad_input("\"{text}\" has no name before its =") }
+    lamps.push(plan.Lamp { name, kelvin: read_kelvin(kelvin) })
+  }
+
+  lamps
+}
+
+// cli.AnyText takes --sheet=2 as an operand, which would be a lamp of 2 K.
+fn is_mistyped_option(operand: Str) -> Bool {
+  operand.starts_with("--")
+    and Env.args().first_where(arg => arg == operand or arg == "--") is some(first)
+    and first != "--"
+}
+
+// Returns the exit code.
+fn show_plan(list: GelList, wanted: Kelvin, lamps: [plan.Lamp], options: PlanOptions) -> u8 {
+  goal = Goal { target: target_in_range(wanted), within: options.within, sheets: options.sheets }
+  chosen = plan.make(list.gels(), list.stock, lamps.map(lamp => lamp.kelvin), goal)
+  print(reports.plan_tables(list.gels(), lamps, goal, chosen))
+  if chosen.is_complete() { 0 } else { unmatched_exit_code }
 }
 
 fn read_throw(options: ThrowOptions) -> light.Throw? {
@@ -155,7 +210,8 @@ fn save_sheet(list_path: Path, row_texts: [Text], out: Path) {
   }
 }
 
-fn run(options: Options) {
+// Returns the exit code.
+fn run(options: Options) -> u8 {
   list_path: Path = if options.gels is some(file) { file.path() } else { "gels.csv" }
   match options.command {
     :list => print(reports.gel_table(read_gel_list(list_path).gels()))
@@ -164,6 +220,10 @@ fn run(options: Options) {
     }
     :nearest(lamp, target) => {
       show_nearest(read_gel_list(list_path), read_kelvin(lamp), read_kelvin(target))
+    }
+    :plan(target, lamps, limits) => {
+      list = read_gel_list(list_path, reads_stock: true)
+      return show_plan(list, read_kelvin(target), read_lamps(texts_of(lamps)), limits)
     }
     :light(output, names, throw) => {
       // A plain conversion doesn't need a gel list.
@@ -177,6 +237,8 @@ fn run(options: Options) {
     }
     :sheet(rows, saving) => save_sheet(list_path, rows, saving.out.path())
   }
+
+  0
 }
 
 // The only file that's ever changed is a sheet, by one save that's whole or not at all.
@@ -186,8 +248,6 @@ claim never uses io.save_or_print except [save_sheet]
 fn main() -> u8 {
   options = cli.read<Options>("mired") catch e { return cli.report(e) }
   run(options) catch e {
-    return io.report(e.problem.exit_code, "mired: {system.unquoted_line(e.message)}")
+    io.report(e.problem.exit_code, "mired: {system.unquoted_line(e.message)}")
   }
-
-  0
 }

@@ -29,7 +29,7 @@ fn stacks_on_top_of(base: Picks, gels: [Gel], lamp: Kelvin, goal: Goal) -> List<
 
   if base.size < goal.sheets {
     for at in (base.last() else 0)..gels.size {
-      found.append(stacks_on_top_of(base + [at], gels, lamp, goal))
+      found.append(stacks_on_top_of(copy base + [at], gels, lamp, goal))
     }
   }
 

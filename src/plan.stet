@@ -5,10 +5,23 @@ import ./stock { Picks, Stock, after_cutting, can_cut }
 import ./supply { Choices, can_supply }
 import ./temperature { Kelvin }
 
+pub data Lamp { name: Text, kelvin: Kelvin }
+
 pub type Outcome = matched(Picks) | out_of_stock | no_match
 
 // An outcome for each lamp, and the stock that's left.
 pub data Plan { outcomes: List<Outcome>, left: Stock }
+
+pub fn Plan.is_complete(self) -> Bool { @outcomes.all(outcome => outcome is :matched(_)) }
+
+// How many sheets it takes of the gel at this position in the list.
+pub fn Plan.sheets_of(self, gel: Int) -> Int {
+  @outcomes.sum(outcome => if outcome is :matched(picks) {
+    picks.count(at => at == gel)
+  } else {
+    0
+  })
+}
 
 // The lamps are in order of importance.
 pub fn make(gels: [Gel], stock: Stock, lamps: [Kelvin], goal: Goal) -> Plan {
@@ -31,7 +44,7 @@ pub fn make(gels: [Gel], stock: Stock, lamps: [Kelvin], goal: Goal) -> Plan {
 fn lamps_to_match(choices: Choices, stock: Stock) -> List<Int> {
   var matched = List<Int>()
   for lamp in 0..choices.size {
-    if can_supply(choices, matched + [lamp], stock) { matched.push(lamp) }
+    if can_supply(choices, copy matched + [lamp], stock) { matched.push(lamp) }
   }
 
   matched
@@ -40,7 +53,7 @@ fn lamps_to_match(choices: Choices, stock: Stock) -> List<Int> {
 // A lamp's best stack that leaves enough for the `later` lamps.
 fn best_affordable(choices: Choices, lamp: Int, later: [Int], stock: Stock) -> Picks {
   for picks in choices[lamp] {
-    if can_cut(stock, picks) and can_supply(choices, later, after_cutting(stock, picks)) {
+    if can_cut(stock, picks) and can_supply(choices, later, after_cutting(copy stock, picks)) {
       return picks
     }
   }

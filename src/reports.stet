@@ -1,8 +1,10 @@
 // The text that each command prints.
 import printf
 import unicode
-import ./figures { kelvin, measured, percent, signed, written }
+import ./figures { kelvin, measured, percent, signed, stops, written }
 import ./light { Amount, Throw }
+import ./matching { Goal }
+import ./plan { Lamp, Outcome, Plan }
 import ./search { is_cut_from, shift_of }
 import ./stack { Gel, kelvin_through, share_passed, total_shift }
 import ./temperature { InRange, Kelvin, to_mireds }
@@ -119,6 +121,68 @@ spec fn describes(row: MatchRow, gels: [Gel], lamp: Kelvin, needed: Int) -> Bool
     and row.shift == signed(shift_of(gels))
     and row.miss == signed(shift_of(gels) - needed)
     and row.passes == percent(share_passed(gels))
+}
+
+// What `plan` prints.
+pub fn plan_tables(gels: [Gel], lamps: [Lamp], goal: Goal, chosen: Plan) -> Text {
+  "Target {kelvin(goal.target)}, miss at most {goal.within}, sheets at most {goal.sheets}.\n"
+    + lamp_table(gels, lamps, goal.target, chosen.outcomes)
+    + sheet_table(gels, chosen)
+}
+
+fn lamp_table(gels: [Gel], lamps: [Lamp], target: InRange, outcomes: [Outcome]) -> Text {
+  var rows: List<List<Text>> = [["Lamp", "Bare", "Result", "Miss", "Passes", "Stops", "Stack"]]
+  for at, lamp in lamps {
+    row = lamp_row(gels, lamp.kelvin, target, outcomes[at])
+    rows.push([
+      lamp.name,
+      kelvin(lamp.kelvin),
+      row.kelvin,
+      row.miss,
+      row.passes,
+      row.stops,
+      row.stack,
+    ])
+  }
+
+  unicode.format_table(rows, [:left, :right, :right, :right, :right, :right, :left])
+}
+
+data LampRow {
+  kelvin: Text = "-",
+  miss: Text = "-",
+  passes: Text = "-",
+  stops: Text = "-",
+  stack: Text,
+}
+
+fn lamp_row(gels: [Gel], lamp: Kelvin, target: InRange, outcome: Outcome) -> LampRow {
+  match outcome {
+    :matched(picks) => {
+      stacked = picks.map(at => gels[at]).sorted_by(gel => -gel.shift.abs())
+      LampRow {
+        kelvin: kelvin(kelvin_through(lamp, stacked) else panic("a match's result is in range")),
+        miss: signed(matching.miss(lamp, total_shift(stacked), target)),
+        passes: passes(stacked),
+        stops: stops(share_passed(stacked)),
+        stack: stack_name(stacked),
+      }
+    }
+    :out_of_stock => LampRow { stack: "out of stock" }
+    :no_match => LampRow { stack: "no match" }
+  }
+}
+
+// The gels that a plan uses, below a blank line, or nothing if it uses none.
+fn sheet_table(gels: [Gel], chosen: Plan) -> Text {
+  var rows: List<List<Text>> = [["Gel", "Sheets", "Left"]]
+  for at, gel in gels {
+    used = chosen.sheets_of(at)
+    left = if chosen.left[at] is some(sheets) { "{sheets}" } else { "roll" }
+    if used > 0 { rows.push([gel.name, "{used}", left]) }
+  }
+
+  if rows.size == 1 { "" } else { "\n" + unicode.format_table(rows, [:left, :right, :right]) }
 }
 
 // The same output in each unit, from the bare lamp and through its gels.

@@ -16,7 +16,7 @@ pub fn can_cut(stock: Stock, picks: [Int]) -> Bool {
   })
 }
 
-pub fn after_cutting(stock: Stock, picks: [Int]) -> Stock {
+pub fn after_cutting(take stock: Stock, picks: [Int]) -> Stock {
   var rest = stock
   for at in picks {
     if rest[at] is some(left) { rest[at] = left - 1 }

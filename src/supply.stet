@@ -22,7 +22,7 @@ fn search(choices: Choices, lamps: List<Int>, stock: Stock, edit dead_ends: Dead
   next = usable.find_min_by(stacks => stacks.size) else return true
   others = lamps[..next] + lamps[next + 1..]
   for picks in usable[next] {
-    if search(choices, others, after_cutting(stock, picks), edit dead_ends) { return true }
+    if search(choices, others, after_cutting(copy stock, picks), edit dead_ends) { return true }
   }
 
   dead_ends.add((lamps, stock))
