@@ -25,3 +25,11 @@ awk 'BEGIN {
   for (i = 1000; i < 6000; i++) printf "g%d,1,0.%d\n", i, i
 }' > weak.csv
 "$PROGRAM" nearest 20000 1000 --gels weak.csv | tail -n 1 | grep -q ' 950 x g5999$'
+
+# Of 101 gels there's a sheet each, and twelve like lamps want the same ones.
+awk 'BEGIN {
+  print "name,shift,transmission,stock"
+  for (i = -50; i <= 50; i++) printf "g%d,%d,0.9,1\n", i, 3 * i
+}' > stock.csv
+"$PROGRAM" plan 3200 $(repeat 12 5600) --gels stock.csv > plan.txt
+[ "$(grep -c '^g-*[0-9]*  *1  *0$' plan.txt)" -eq 20 ]

@@ -34,6 +34,10 @@ expect_exit 0 nearest 3200 5600
 tail -n 1 out | grep -qF '5,587 K   -134     0'
 grep -q '5,682 K  *-137  *-3  *34%  Full CTB$' out
 
+expect_exit 4 plan 5600 key=3200 sky=25000 --sheets 1
+expect_text out '5,682 K    -3     34%    1.6  Full CTB'
+expect_text out 'no match'
+
 expect_exit 0 light 1000lux 'Full CTO'
 expect_text out 'Foot-candles  92.9    51.1'
 
