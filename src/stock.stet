@@ -13,7 +13,26 @@ pub spec fn is_part_of(part: [Int], whole: [Int]) -> Bool {
   every gel in part { part.count_of(gel) <= whole.count_of(gel) }
 }
 
+pub spec fn is_enough_for(stock: Stock, picks: [Int]) -> Bool {
+  every gel, sheets in stock {
+    if sheets is some(left) { picks.count_of(gel) <= left }
+  }
+}
+
+// Each gel is short by just the stack's sheets of it, and a roll stays a roll.
+pub spec fn is_left_after(rest: Stock, stock: Stock, picks: [Int]) -> Bool {
+  rest.size == stock.size and every gel, sheets in stock {
+    if sheets is some(had) {
+      rest[gel] is some(left) and left == had - picks.count_of(gel)
+    } else {
+      rest[gel] is none
+    }
+  }
+}
+
 pub fn can_cut(stock: Stock, picks: [Int]) -> Bool {
+  claim result == is_enough_for(stock, picks)
+
   picks.all(at => if stock[at] is some(left) {
     picks.count(each => each == at) <= left
   } else {
@@ -22,8 +41,12 @@ pub fn can_cut(stock: Stock, picks: [Int]) -> Bool {
 }
 
 pub fn after_cutting(take stock: Stock, picks: [Int]) -> Stock {
+  claim is_left_after(result, old stock, picks)
+
   var rest = stock
-  for at in picks {
+  for done, at in picks {
+    invariant is_left_after(rest, old stock, picks[..done])
+
     if rest[at] is some(left) { rest[at] = left - 1 }
   }
 

@@ -3,7 +3,9 @@
 // Trying every choice takes too long when the stock is just short, so the search also puts a price
 // on each gel. If the lamps' cheapest stacks cost more than the whole stock is worth, it's short.
 // That holds for any prices, so how they're set only changes the speed.
-import ./stock { Picks, Stock, after_cutting, can_cut }
+part proofs/supply
+
+import ./stock { Picks, Stock, after_cutting, can_cut, is_enough_for, is_left_after, is_part_of }
 
 // The stacks that each lamp may take.
 pub type Choices = List<List<Picks>>
@@ -16,8 +18,31 @@ type Prices = List<Int>
 
 type Verdict = enough | short | unsure
 
+pub spec fn stack_for(stacks: [Picks], lamp: Int) -> [Int] { stacks.get(lamp) else [] }
+
+pub spec fn sheets_used(stacks: [Picks], lamps: [Int], gel: Int) -> Int {
+  lamps.sum(lamp => stack_for(stacks, lamp).count_of(gel))
+}
+
+// These lamps' stacks are in stock, and each has all the sheets of one of its lamp's choices.
+pub spec fn supplies(stacks: [Picks], choices: Choices, lamps: [Int], stock: Stock) -> Bool {
+  (every lamp in lamps {
+    0 <= lamp < choices.size
+      and any picks in choices[lamp] { is_part_of(picks, stack_for(stacks, lamp)) }
+  })
+    and every gel, sheets in stock {
+      if sheets is some(left) { sheets_used(stacks, lamps, gel) <= left }
+    }
+}
+
+pub spec fn falls_short(choices: Choices, lamps: [Int], stock: Stock) -> Bool {
+  every stacks: List<Picks> { not supplies(stacks, choices, lamps, stock) }
+}
+
 // `lamps` are positions in `choices`.
 pub fn can_supply(choices: Choices, lamps: [Int], stock: Stock) -> Bool {
+  claim result or falls_short(choices, lamps, stock)
+
   var dead_ends = DeadEnds()
   search(choices, lamps, stock, List.filled(stock.size, 0), edit dead_ends)
 }
@@ -29,28 +54,47 @@ fn search(
   earlier_prices: Prices,
   edit dead_ends: DeadEnds,
 ) -> Bool {
+  proved require all_fall_short(dead_ends, choices) and are_prices(earlier_prices, stock)
+
+  claim all_fall_short(dead_ends, choices)
+  claim result or falls_short(choices, lamps, stock)
+
   if dead_ends.has((lamps, stock)) { return false }
 
   usable = lamps.map(lamp => choices[lamp].filter(picks => can_cut(stock, picks)))
+  prove has_all_in_stock(usable, choices, lamps, stock)
 
   // Lamps that can't all be supplied show it soonest if the one with the least choice goes first.
   next = usable.find_min_by(stacks => stacks.size) else return true
   others = lamps[..next] + lamps[next + 1..]
   var prices = copy earlier_prices, rounds = 1
-  for picks in usable[next] {
+  prove others == lamps.without(next)
+  for at, picks in usable[next] {
+    invariant all_fall_short(dead_ends, choices) and are_prices(prices, stock)
+    invariant every tried in usable[next][..at] { leaves_short(tried, choices, others, stock) }
+
     match judge_by_price(usable, stock, edit prices, rounds) {
       :enough => return true
-      :short => break
+      :short => {
+        proof priced_out_falls_short(usable, choices, lamps, stock, prices)
+        break
+      }
       :unsure => {}
     }
 
     known = dead_ends.size
-    if search(choices, others, after_cutting(copy stock, picks), prices, edit dead_ends) {
-      return true
-    }
+    rest = after_cutting(copy stock, picks)
+    if search(choices, others, rest, prices, edit dead_ends) { return true }
+    proof rest_falls_short(picks, choices, others, stock, rest)
 
     // Good prices can take a thousand rounds, which only pay where the search is proving long.
     rounds = 1 + (dead_ends.size - known) / 4
+  }
+
+  prove falls_short(choices, lamps, stock) by {
+    if every tried in usable[next] { leaves_short(tried, choices, others, stock) } {
+      every_choice_falls_short(usable, choices, lamps, next, stock)
+    }
   }
 
   dead_ends.add((lamps, stock))
@@ -65,12 +109,23 @@ fn judge_by_price(
   edit prices: Prices,
   rounds: Int,
 ) -> Verdict {
+  proved require are_prices(prices, stock)
+
+  claim are_prices(prices, stock)
+  claim if result is :short {
+    least_bill(usable, prices) > worth_of(stock, prices, stock.size)
+  }
+
   for _ in 0..rounds {
-    wanted = cheapest_sheets(usable, prices) else return :short
+    invariant are_prices(prices, stock)
+
+    wanted = cheapest_sheets(usable, prices)
     if cost(wanted, prices) > worth(stock, prices) { return :short }
     if can_cut(stock, wanted) { return :enough }
 
     for gel, sheets in stock {
+      invariant are_prices(prices, stock)
+
       if sheets is some(left) {
         prices[gel] = max(prices[gel] + wanted.count(at => at == gel) - left, 0)
       }
@@ -80,22 +135,37 @@ fn judge_by_price(
   :unsure
 }
 
-// The sheets of each lamp's cheapest stack, or none if some lamp has no stack.
-fn cheapest_sheets(usable: [List<Picks>], prices: Prices) -> List<Int>? {
+// The sheets of each lamp's cheapest stack.
+fn cheapest_sheets(usable: [List<Picks>], prices: Prices) -> List<Int> {
+  claim cost_of(result, prices, prices.size) == least_bill(usable, prices)
+
   var sheets = List<Int>()
-  for stacks in usable {
-    sheets.extend(try stacks.min_by(picks => cost(picks, prices)))
+  for at, stacks in usable {
+    invariant cost_of(sheets, prices, prices.size) == least_bill(usable[..at], prices)
+
+    cheapest = stacks.min_by(picks => cost(picks, prices))
+      else panic("even the lamp with the least choice has a stack")
+    prove cost_of(cheapest, prices, prices.size) == least_cost(stacks, prices)
+    sheets.extend(cheapest)
   }
 
   sheets
 }
 
-fn cost(sheets: [Int], prices: Prices) -> Int { sheets.sum(gel => prices[gel]) }
+fn cost(sheets: [Int], prices: Prices) -> Int {
+  claim result == cost_of(sheets, prices, prices.size)
+
+  sheets.sum(gel => prices[gel])
+}
 
 // This can't overflow, since a gel only gets a price if the lamps can ask for more than its stock.
 fn worth(stock: Stock, prices: Prices) -> Int {
+  claim result == worth_of(stock, prices, stock.size)
+
   var total = 0
   for gel, sheets in stock {
+    invariant total == worth_of(stock, prices, gel)
+
     if sheets is some(left) { total += left * prices[gel] }
   }
 
