@@ -1,8 +1,12 @@
 // Shares the stock among the lamps of a set.
-import ./matching { Goal }
+part proofs/plan
+
+import ./matching { Goal, are_best_stacks, beats, is_match }
 import ./stack { Gel }
-import ./stock { Picks, Stock, after_cutting, can_cut }
-import ./supply { Choices, can_supply }
+import ./stock { Picks, Stock, after_cutting, can_cut, is_enough_for, is_part_of }
+import ./supply {
+  Choices, can_supply, falls_short, leaves_short, sheets_used, supplies, supplies_beside,
+}
 import ./temperature { Kelvin }
 
 pub data Lamp { name: Text, kelvin: Kelvin }
@@ -16,6 +20,8 @@ pub fn Plan.is_complete(self) -> Bool { @outcomes.all(outcome => outcome is :mat
 
 // How many sheets it takes of the gel at this position in the list.
 pub fn Plan.sheets_of(self, gel: Int) -> Int {
+  claim result == sheets_taken(@outcomes, gel)
+
   @outcomes.sum(outcome => if outcome is :matched(picks) {
     picks.count(at => at == gel)
   } else {
@@ -23,18 +29,131 @@ pub fn Plan.sheets_of(self, gel: Int) -> Int {
   })
 }
 
+pub spec fn sheets_taken(outcomes: [Outcome], gel: Int) -> Int {
+  outcomes.sum(outcome => if outcome is :matched(picks) { picks.count_of(gel) } else { 0 })
+}
+
+// No more sheets are taken than there were, and the rest are left.
+spec fn adds_up(outcomes: [Outcome], left: Stock, stock: Stock) -> Bool {
+  left.size == stock.size and every gel, sheets in stock {
+    if sheets is some(had) {
+      sheets_taken(outcomes, gel) <= had
+        and left[gel] is some(rest)
+        and rest == had - sheets_taken(outcomes, gel)
+    } else {
+      left[gel] is none
+    }
+  }
+}
+
+// A matched lamp's stack matches it, and any other lamp is told whether endless stock would help.
+spec fn is_true_of(outcome: Outcome, gels: [Gel], lamp: Kelvin, goal: Goal) -> Bool {
+  match outcome {
+    :matched(picks) => is_match(picks, gels, lamp, goal)
+    :out_of_stock => any picks: Picks { is_match(picks, gels, lamp, goal) }
+    :no_match => every picks: Picks { not is_match(picks, gels, lamp, goal) }
+  }
+}
+
+// A rival is any other way to give each lamp a stack from the stock, even an empty one.
+spec fn is_rival(rival: [Picks], lamps: [Kelvin], stock: Stock) -> Bool {
+  rival.size == lamps.size and every gel, sheets in stock {
+    if sheets is some(had) { rival.sum(picks => picks.count_of(gel)) <= had }
+  }
+}
+
+// The rival matches each lamp that these outcomes match.
+spec fn matches_all(
+  rival: [Picks],
+  outcomes: [Outcome],
+  gels: [Gel],
+  lamps: [Kelvin],
+  goal: Goal,
+) -> Bool {
+  outcomes.size <= rival.size and outcomes.size <= lamps.size and every at, outcome in outcomes {
+    if outcome is :matched(_) { is_match(rival[at], gels, lamps[at], goal) }
+  }
+}
+
+// No rival matches the lamp after the `earlier` ones together with those of them that are matched.
+spec fn cannot_match_next(
+  earlier: [Outcome],
+  gels: [Gel],
+  stock: Stock,
+  lamps: [Kelvin],
+  goal: Goal,
+) -> Bool {
+  earlier.size < lamps.size and every rival: List<Picks> {
+    if is_rival(rival, lamps, stock) and matches_all(rival, earlier, gels, lamps, goal) {
+      not is_match(rival[earlier.size], gels, lamps[earlier.size], goal)
+    }
+  }
+}
+
+// The rival gives each matched lamp the very same stack.
+spec fn agrees_with(rival: [Picks], outcomes: [Outcome]) -> Bool {
+  outcomes.size <= rival.size and every at, outcome in outcomes {
+    if outcome is :matched(picks) { rival[at] == picks }
+  }
+}
+
 // The lamps are in order of importance.
 pub fn make(gels: [Gel], stock: Stock, lamps: [Kelvin], goal: Goal) -> Plan {
+  claim result.outcomes.size == lamps.size and adds_up(result.outcomes, result.left, stock)
+  claim every at, outcome in result.outcomes { is_true_of(outcome, gels, lamps[at], goal) }
+
+  // A lamp goes unmatched only if the stock can't match it together with the matched lamps before
+  // it.
+  claim every at, outcome in result.outcomes {
+    outcome is :matched(_) or cannot_match_next(result.outcomes[..at], gels, stock, lamps, goal)
+  }
+
+  // No plan for the same lamps has a better stack for the first lamp on which the two differ.
+  claim every at, outcome in result.outcomes {
+    every rival: List<Picks> {
+      if outcome is :matched(picks)
+          and is_rival(rival, lamps, stock)
+          and matches_all(rival, result.outcomes, gels, lamps, goal)
+          and agrees_with(rival, result.outcomes[..at]) {
+        not beats(rival[at], picks, gels, lamps[at], goal)
+      }
+    }
+  }
+
   choices = lamps.map(lamp => matching.best_stacks(gels, lamp, goal))
+  prove are_best_choices(choices, gels, lamps, goal)
   matched = lamps_to_match(choices, stock)
 
-  var left = stock
-  var outcomes =
-    choices.map(stacks => if stacks.is_empty() { Outcome.no_match } else { :out_of_stock })
-  for at, lamp in matched {
-    picks = best_affordable(choices, lamp, matched[at + 1..], left)
-    left = after_cutting(left, picks)
-    outcomes[lamp] = :matched(picks)
+  var outcomes = List<Outcome>(), left = stock
+  for lamp, stacks in choices {
+    invariant outcomes.size == lamp and adds_up(outcomes, left, stock)
+    invariant every at, outcome in outcomes {
+      is_true_of(outcome, gels, lamps[at], goal) and (outcome is :matched(_)) == matched.has(at)
+    }
+
+    invariant every at, outcome in outcomes {
+      if outcome is :matched(picks) {
+        is_unbeaten(picks, outcomes[..at], matched, gels, stock, lamps, goal)
+      }
+    }
+
+    if matched.has(lamp) {
+      picks = best_affordable(choices, lamp, matched.filter(later => later > lamp), left)
+      proof first_affordable_is_unbeaten(
+        picks, outcomes, left, choices, matched, gels, stock, lamps, goal,
+      )
+      left = after_cutting(left, picks)
+      outcomes.push(:matched(picks))
+    } else {
+      prove stacks.is_empty() or is_match(stacks[0], gels, lamps[lamp], goal)
+      outcomes.push(if stacks.is_empty() { :no_match } else { :out_of_stock })
+    }
+  }
+
+  prove every at, outcome in outcomes {
+    if outcome is not :matched(_) { cannot_match_next(outcomes[..at], gels, stock, lamps, goal) }
+  } by {
+    no_rival_matches_next(outcomes[..at], choices, matched, gels, stock, lamps, goal)
   }
 
   Plan { outcomes, left }
@@ -42,8 +161,15 @@ pub fn make(gels: [Gel], stock: Stock, lamps: [Kelvin], goal: Goal) -> Plan {
 
 // Each lamp that the stock can supply together with those that were taken before it.
 fn lamps_to_match(choices: Choices, stock: Stock) -> List<Int> {
+  claim rises_within(result, 0, choices.size)
+  claim every lamp in 0..choices.size { is_taken_or_short(lamp, result, choices, stock) }
+
   var matched = List<Int>()
   for lamp in 0..choices.size {
+    invariant rises_within(matched, 0, lamp)
+    invariant every done in 0..lamp { is_taken_or_short(done, matched, choices, stock) }
+
+    prove matched.filter(earlier => earlier < lamp) == matched
     if can_supply(choices, copy matched + [lamp], stock) { matched.push(lamp) }
   }
 
@@ -52,10 +178,16 @@ fn lamps_to_match(choices: Choices, stock: Stock) -> List<Int> {
 
 // A lamp's best stack that leaves enough for the `later` lamps.
 fn best_affordable(choices: Choices, lamp: Int, later: [Int], stock: Stock) -> Picks {
-  for picks in choices[lamp] {
-    if can_cut(stock, picks) and can_supply(choices, later, after_cutting(copy stock, picks)) {
-      return picks
-    }
+  claim is_first_affordable(result, choices, lamp, later, stock)
+
+  for at, picks in choices[lamp] {
+    invariant every tried in choices[lamp][..at] { leaves_short(tried, choices, later, stock) }
+
+    if not can_cut(stock, picks) { continue }
+
+    rest = after_cutting(copy stock, picks)
+    if can_supply(choices, later, rest) { return picks }
+    proof supply.rest_falls_short(picks, choices, later, stock, rest)
   }
 
   panic("the stock was found to supply all of these lamps")

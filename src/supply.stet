@@ -39,6 +39,25 @@ pub spec fn falls_short(choices: Choices, lamps: [Int], stock: Stock) -> Bool {
   every stacks: List<Picks> { not supplies(stacks, choices, lamps, stock) }
 }
 
+// What's left after this stack can't supply the other lamps.
+pub spec fn leaves_short(picks: [Int], choices: Choices, others: [Int], stock: Stock) -> Bool {
+  every stacks: List<Picks> { not supplies_beside(picks, stacks, choices, others, stock) }
+}
+
+pub spec fn supplies_beside(
+  picks: [Int],
+  stacks: [Picks],
+  choices: Choices,
+  others: [Int],
+  stock: Stock,
+) -> Bool {
+  supplies(stacks, choices, others, stock) and every gel, sheets in stock {
+    if sheets is some(left) {
+      picks.count_of(gel) + sheets_used(stacks, others, gel) <= left
+    }
+  }
+}
+
 // `lamps` are positions in `choices`.
 pub fn can_supply(choices: Choices, lamps: [Int], stock: Stock) -> Bool {
   claim result or falls_short(choices, lamps, stock)

@@ -18,26 +18,7 @@ spec fn has_all_in_stock(
   }
 }
 
-// What's left after this stack can't supply the other lamps.
-spec fn leaves_short(picks: [Int], choices: Choices, others: [Int], stock: Stock) -> Bool {
-  every stacks: List<Picks> { not supplies_beside(picks, stacks, choices, others, stock) }
-}
-
-spec fn supplies_beside(
-  picks: [Int],
-  stacks: [Picks],
-  choices: Choices,
-  others: [Int],
-  stock: Stock,
-) -> Bool {
-  supplies(stacks, choices, others, stock) and every gel, sheets in stock {
-    if sheets is some(left) {
-      picks.count_of(gel) + sheets_used(stacks, others, gel) <= left
-    }
-  }
-}
-
-proof fn rest_falls_short(
+pub proof fn rest_falls_short(
   picks: [Int],
   choices: Choices,
   others: [Int],
