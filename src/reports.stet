@@ -3,10 +3,11 @@ import printf
 import unicode
 import ./figures { kelvin, measured, percent, signed, stops, written }
 import ./light { Amount, Throw }
-import ./matching { Goal }
+import ./matching { Goal, stack_of }
 import ./plan { Lamp, Outcome, Plan }
 import ./search { is_cut_from, shift_of }
 import ./stack { Gel, kelvin_through, share_passed, total_shift }
+import ./stock { Picks }
 import ./temperature { InRange, Kelvin, to_mireds }
 
 fn passes(gels: [Gel]) -> Text { percent(share_passed(gels)) }
@@ -157,9 +158,14 @@ data LampRow {
 }
 
 fn lamp_row(gels: [Gel], lamp: Kelvin, target: InRange, outcome: Outcome) -> LampRow {
+  // The figures are the ones that `through` works out for the stack that the row names.
+  claim if outcome is :matched(picks) {
+    describes_lamp(result, stack_to_name(picks, gels), lamp, to_mireds(target) - to_mireds(lamp))
+  }
+
   match outcome {
     :matched(picks) => {
-      stacked = picks.map(at => gels[at]).sorted_by(gel => -gel.shift.abs())
+      stacked = stack_to_name(picks, gels)
       LampRow {
         kelvin: kelvin(kelvin_through(lamp, stacked) else panic("a match's result is in range")),
         miss: signed(matching.miss(lamp, total_shift(stacked), target)),
@@ -171,6 +177,24 @@ fn lamp_row(gels: [Gel], lamp: Kelvin, target: InRange, outcome: Outcome) -> Lam
     :out_of_stock => LampRow { stack: "out of stock" }
     :no_match => LampRow { stack: "no match" }
   }
+}
+
+// The strongest gel comes first, and equally strong ones stay in the list's order.
+fn stack_to_name(picks: Picks, gels: [Gel]) -> List<Gel> {
+  claim is_permutation(result, stack_of(picks, gels))
+
+  stacked = picks.map(at => gels[at])
+  prove stacked == stack_of(picks, gels)
+  stacked.sorted_by(gel => -gel.shift.abs())
+}
+
+spec fn describes_lamp(row: LampRow, gels: [Gel], lamp: Kelvin, needed: Int) -> Bool {
+  row.stack == stack_name(gels)
+    and kelvin_through(lamp, gels) is some(corrected)
+    and row.kelvin == kelvin(corrected)
+    and row.miss == signed(shift_of(gels) - needed)
+    and row.passes == percent(share_passed(gels))
+    and row.stops == stops(share_passed(gels))
 }
 
 // The gels that a plan uses, below a blank line, or nothing if it uses none.
