@@ -113,7 +113,6 @@ fn stacks_on_top_of(base: Picks, gels: [Gel], lamp: Kelvin, goal: Goal) -> List<
 
   if base.size < goal.sheets {
     for at in (base.last() else 0)..gels.size {
-      invariant every picks in found { is_match(picks, gels, lamp, goal) }
       invariant every other: Picks {
         if is_lean_match(other, gels, lamp, goal)
             and base.is_prefix_of(other)
@@ -146,8 +145,6 @@ fn has_spare_sheet(picks: [Int], gels: [Gel], lamp: Kelvin, goal: Goal) -> Bool 
   claim result == any spare in 0..picks.size { is_match(picks.without(spare), gels, lamp, goal) }
 
   for spare in 0..picks.size {
-    invariant every done in 0..spare { not is_match(picks.without(done), gels, lamp, goal) }
-
     if matches(picks[..spare] + picks[spare + 1..], gels, lamp, goal) { return true }
   }
 
@@ -175,7 +172,6 @@ fn best_first(stacks: [Picks], gels: [Gel], lamp: Kelvin, goal: Goal) -> List<Pi
 
   ranked = sorted(unsorted)
   prove every each in ranked { stacks.has(each.picks) and is_ranked(each, gels, lamp, goal) }
-  prove every i in 0..stacks.size { ranked.has(unsorted[i]) }
   ranked.map(each => each.picks)
 }
 

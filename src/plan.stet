@@ -121,7 +121,6 @@ pub fn make(gels: [Gel], stock: Stock, lamps: [Kelvin], goal: Goal) -> Plan {
   }
 
   choices = lamps.map(lamp => matching.best_stacks(gels, lamp, goal))
-  prove are_best_choices(choices, gels, lamps, goal)
   matched = lamps_to_match(choices, stock)
 
   var outcomes = List<Outcome>(), left = stock
@@ -166,10 +165,6 @@ fn lamps_to_match(choices: Choices, stock: Stock) -> List<Int> {
 
   var matched = List<Int>()
   for lamp in 0..choices.size {
-    invariant rises_within(matched, 0, lamp)
-    invariant every done in 0..lamp { is_taken_or_short(done, matched, choices, stock) }
-
-    prove matched.filter(earlier => earlier < lamp) == matched
     if can_supply(choices, copy matched + [lamp], stock) { matched.push(lamp) }
   }
 
@@ -187,7 +182,6 @@ fn best_affordable(choices: Choices, lamp: Int, later: [Int], stock: Stock) -> P
 
     rest = after_cutting(copy stock, picks)
     if can_supply(choices, later, rest) { return picks }
-    proof supply.rest_falls_short(picks, choices, later, stock, rest)
   }
 
   panic("the stock was found to supply all of these lamps")

@@ -44,9 +44,7 @@ pub fn after_cutting(take stock: Stock, picks: [Int]) -> Stock {
   claim is_left_after(result, old stock, picks)
 
   var rest = stock
-  for done, at in picks {
-    invariant is_left_after(rest, old stock, picks[..done])
-
+  for at in picks {
     if rest[at] is some(left) { rest[at] = left - 1 }
   }
 

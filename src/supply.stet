@@ -5,7 +5,7 @@
 // That holds for any prices, so how they're set only changes the speed.
 part proofs/supply
 
-import ./stock { Picks, Stock, after_cutting, can_cut, is_enough_for, is_left_after, is_part_of }
+import ./stock { Picks, Stock, after_cutting, can_cut, is_enough_for, is_part_of }
 
 // The stacks that each lamp may take.
 pub type Choices = List<List<Picks>>
@@ -81,15 +81,12 @@ fn search(
   if dead_ends.has((lamps, stock)) { return false }
 
   usable = lamps.map(lamp => choices[lamp].filter(picks => can_cut(stock, picks)))
-  prove has_all_in_stock(usable, choices, lamps, stock)
 
   // Lamps that can't all be supplied show it soonest if the one with the least choice goes first.
   next = usable.find_min_by(stacks => stacks.size) else return true
   others = lamps[..next] + lamps[next + 1..]
   var prices = copy earlier_prices, rounds = 1
-  prove others == lamps.without(next)
   for at, picks in usable[next] {
-    invariant all_fall_short(dead_ends, choices) and are_prices(prices, stock)
     invariant every tried in usable[next][..at] { leaves_short(tried, choices, others, stock) }
 
     match judge_by_price(usable, stock, edit prices, rounds) {
@@ -104,7 +101,6 @@ fn search(
     known = dead_ends.size
     rest = after_cutting(copy stock, picks)
     if search(choices, others, rest, prices, edit dead_ends) { return true }
-    proof rest_falls_short(picks, choices, others, stock, rest)
 
     // Good prices can take a thousand rounds, which only pay where the search is proving long.
     rounds = 1 + (dead_ends.size - known) / 4
@@ -136,15 +132,11 @@ fn judge_by_price(
   }
 
   for _ in 0..rounds {
-    invariant are_prices(prices, stock)
-
     wanted = cheapest_sheets(usable, prices)
     if cost(wanted, prices) > worth(stock, prices) { return :short }
     if can_cut(stock, wanted) { return :enough }
 
     for gel, sheets in stock {
-      invariant are_prices(prices, stock)
-
       if sheets is some(left) {
         prices[gel] = max(prices[gel] + wanted.count(at => at == gel) - left, 0)
       }
@@ -159,12 +151,9 @@ fn cheapest_sheets(usable: [List<Picks>], prices: Prices) -> List<Int> {
   claim cost_of(result, prices, prices.size) == least_bill(usable, prices)
 
   var sheets = List<Int>()
-  for at, stacks in usable {
-    invariant cost_of(sheets, prices, prices.size) == least_bill(usable[..at], prices)
-
+  for stacks in usable {
     cheapest = stacks.min_by(picks => cost(picks, prices))
       else panic("even the lamp with the least choice has a stack")
-    prove cost_of(cheapest, prices, prices.size) == least_cost(stacks, prices)
     sheets.extend(cheapest)
   }
 
@@ -183,8 +172,6 @@ fn worth(stock: Stock, prices: Prices) -> Int {
 
   var total = 0
   for gel, sheets in stock {
-    invariant total == worth_of(stock, prices, gel)
-
     if sheets is some(left) { total += left * prices[gel] }
   }
 

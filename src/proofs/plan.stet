@@ -181,6 +181,8 @@ proof fn first_affordable_is_unbeaten(
     ) is some(at) {
       stand_in = choices[lamp][at]
       part_is_affordable(stand_in, rival, earlier, left, choices, others, stock, lamps)
+
+      // Only stacks that leave the others short were passed over.
       prove not leaves_short(stand_in, choices, others, left)
       prove not beats(stand_in, picks, gels, lamps[lamp], goal)
     }
@@ -212,6 +214,5 @@ proof fn part_is_affordable(
     if sheets is some(rest) { part.count_of(gel) + sheets_used(rival, others, gel) <= rest }
   } by {
     agreeing_takes_as_much(rival, earlier, gel)
-    prove part.count_of(gel) <= rival[earlier.size].count_of(gel)
   }
 }

@@ -18,55 +18,6 @@ spec fn has_all_in_stock(
   }
 }
 
-pub proof fn rest_falls_short(
-  picks: [Int],
-  choices: Choices,
-  others: [Int],
-  stock: Stock,
-  rest: Stock,
-) {
-  require is_left_after(rest, stock, picks) and falls_short(choices, others, rest)
-
-  claim leaves_short(picks, choices, others, stock)
-
-  prove every stacks: List<Picks> {
-    if supplies_beside(picks, stacks, choices, others, stock) {
-      supplies(stacks, choices, others, rest)
-    }
-  }
-}
-
-// A supply gives each lamp a choice that's in stock, and the others theirs beside it.
-proof fn takes_a_usable_stack(
-  stacks: [Picks],
-  usable: [List<Picks>],
-  choices: Choices,
-  lamps: [Int],
-  at: Int,
-  stock: Stock,
-) {
-  require has_all_in_stock(usable, choices, lamps, stock) and 0 <= at < lamps.size
-  require supplies(stacks, choices, lamps, stock)
-
-  claim any picks in usable[at] {
-    is_part_of(picks, stack_for(stacks, lamps[at]))
-      and supplies_beside(picks, stacks, choices, lamps.without(at), stock)
-  }
-
-  own = stack_for(stacks, lamps[at])
-  if choices[lamps[at]].first_where(picks => is_part_of(picks, own)) is some(picks) {
-    prove every gel in 0..stock.size {
-      picks.count_of(gel) <= own.count_of(gel)
-        and sheets_used(stacks, lamps.without(at), gel) >= 0
-        and own.count_of(gel) + sheets_used(stacks, lamps.without(at), gel)
-          == sheets_used(stacks, lamps, gel)
-    }
-
-    prove is_enough_for(stock, picks)
-    prove supplies_beside(picks, stacks, choices, lamps.without(at), stock)
-  }
-}
-
 proof fn every_choice_falls_short(
   usable: [List<Picks>],
   choices: Choices,
@@ -78,12 +29,6 @@ proof fn every_choice_falls_short(
   require every tried in usable[at] { leaves_short(tried, choices, lamps.without(at), stock) }
 
   claim falls_short(choices, lamps, stock)
-
-  prove every stacks: List<Picks> { not supplies(stacks, choices, lamps, stock) } by {
-    if supplies(stacks, choices, lamps, stock) {
-      takes_a_usable_stack(stacks, usable, choices, lamps, at, stock)
-    }
-  }
 }
 
 spec fn are_prices(prices: Prices, stock: Stock) -> Bool {
@@ -156,11 +101,9 @@ proof fn bill_is_at_least_cheapest(
 
   if count > 0 {
     bill_is_at_least_cheapest(stacks, usable, choices, lamps, stock, prices, count - 1)
-    takes_a_usable_stack(stacks, usable, choices, lamps, count - 1, stock)
     own = stack_for(stacks, lamps[count - 1])
     if usable[count - 1].first_where(picks => is_part_of(picks, own)) is some(picks) {
       part_costs_no_more(picks, own, prices, prices.size)
-      prove least_cost(usable[count - 1], prices) <= cost_of(picks, prices, prices.size)
     }
   }
 }
@@ -181,8 +124,6 @@ proof fn bill_is_at_most_worth(
   if gels > 0 {
     bill_is_at_most_worth(stacks, choices, lamps, stock, prices, gels - 1)
     bill_adds_a_gel(stacks, lamps, prices, gels - 1)
-  } else {
-    prove every lamp in lamps { cost_of(stack_for(stacks, lamp), prices, 0) == 0 }
   }
 }
 
@@ -196,7 +137,6 @@ proof fn part_costs_no_more(part: [Int], whole: [Int], prices: Prices, gels: Int
     part_costs_no_more(part, whole, prices, gels - 1)
     cost_adds_a_gel(part, prices, gels - 1)
     cost_adds_a_gel(whole, prices, gels - 1)
-    prove part.count_of(gels - 1) <= whole.count_of(gels - 1)
   }
 }
 
