@@ -1,7 +1,7 @@
 # Notes
 
 ## Open questions
-None.
+- **Is there a largest stock?** The ticket gives none. A stock has to fit a 64-bit integer, as a temperature does, so `plan` refuses one above about 9 × 10^18.
 
 ## Rules that must always hold
 1. A stack's shift is the sum of its gels' whole mireds, so the same gels give the same result in any order.

@@ -47,7 +47,7 @@ Which gels go on which lamp? Give a target and 1 to 12 lamps, most important fir
     1/8 CTO       4  roll
     1/2 CTO       1  roll
 
-A lamp that can't be matched along with those before it gets no gels. It's `out of stock` if more sheets would match it, and otherwise has `no match`.
+A lamp that can't be matched along with those before it gets no gels. It's `out of stock` if more sheets would match it, and otherwise has `no match`. `plan` looks at every stack, so a list of 200 gels takes a second or two, and far longer with `--sheets 4`.
 
 How much light is left? Give an amount in `lm`, `lux` or `fc`, and a distance in `m` or `ft`. Without `--beam`, the lamp shines in all directions.
 
@@ -74,12 +74,18 @@ The proofs start from the gels and numbers that were read. They're about answers
 - The calculation gives a result exactly when it's from 1,000 to 20,000 K. Each row of a sheet holds such a result, and it's the right one for that lamp and those gels. This stops before the row is drawn.
 - Of all stacks of your gels whose result is in range, none comes nearer the target than the one in the last row of `nearest`, and for each of them some row is as near with no more sheets. Each row is nearer and thicker than the one above, and no stack that's as near and as thick passes more light.
 - Each row of `nearest` is a stack of your gels, and its sheets, result, shift, miss and percentage are that stack's. If the command answers, it prints the table that's made from those rows. The proof stops at laying them out under their headings, and leaves out the line above the table.
+- A plan never uses more sheets of a gel than you have, and what it counts as left is the rest. Each stack in it matches its lamp: it's within both limits, its result is in range, and it passes some light.
+- A lamp goes unmatched only if your stock can't match it together with the matched lamps before it. It's then out of stock if some stack of your gels matches it, and has no match if none does.
+- No other plan for the same lamps has a better stack for the first lamp on which the two differ. Better means more light, then fewer sheets, then the smaller miss, then the gels that are listed first.
+- A matched lamp's row is made from its own stack, and its result and percentage come from the calculations that `through` uses. The proofs about a plan stop before its rows are put in tables and printed.
 - The only file that the program changes is the sheet, which it saves only after checking that it isn't the gel list that it's using. That check is made on every run.
 
 ## What's only tested
-- Reading the gel list and the command line, and giving each command what was read.
-- That a command answers whenever its calculation has a result, and that `through` and `light` print what was calculated.
-- Writing numbers and the names of stacks as text, and putting them in their tables. The output of `through`, `nearest` and `light` is read back and checked on generated gel lists.
+- Reading the gel list, its stock and the command line, and giving each command what was read.
+- That a command answers whenever its calculation has a result, and that `through`, `light` and `plan` print what was calculated.
+- That `plan` always finds its plan, which is compared with trying every plan on generated lists. Its stops, its exit code and its table of sheets are only tested too.
+- That twelve lamps take two seconds at most, with the default options and the sample's gels. The test has some of the hardest stocks that a search found, and none of those took over half a second.
+- Writing numbers and the names of stacks as text, and putting them in their tables. The output of `through`, `nearest`, `light` and `plan` is read back and checked on generated gel lists.
 - The conversions between lumens, lux and foot-candles of the bare lamp, which are done in floats.
 - The swatches' red, green and blue, which are within 1 in 255 of Planck's law at 14 temperatures from 1,000 to 20,000 K.
 - The drawing of a sheet. Its colors, titles, temperatures, captions and bars are read back from its pixels.
