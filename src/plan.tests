@@ -61,24 +61,33 @@ fn model_rank(counts: Counts, gels: [ModelGel], lamp: Int, wanted: Goal) -> List
   [-light, counts.sum(), distance] + counts.map(count => -count)
 }
 
-fn is_in_stock(stacks: [Counts], gels: [ModelGel]) -> Bool {
-  for at, one in gels {
-    if one.stock is some(sheets) and stacks.sum(counts => counts[at]) > sheets { return false }
-  }
-
-  true
+// What these stacks leave of each gel, which is negative if they take too much, and 0 for a roll.
+fn balances(stacks: [Counts], gels: [ModelGel]) -> List<Int> {
+  List.filled_by(gels.size, at => {
+    gels[at].stock.map(sheets => sheets - stacks.sum(counts => counts[at])) else 0
+  })
 }
 
-// Tries plans in order, from the best for the first lamp, so the first that's in stock is the one.
-fn first_plan(taken: List<Counts>, ranked: [List<Counts>], gels: [ModelGel]) -> List<Counts>? {
-  if not is_in_stock(taken, gels) { return none }
+// Builds every plan that's in stock a lamp at a time, best first. Of those that leave the same
+// stock, only the first can lead to the best, and the rest would take minutes.
+fn first_plan(ranked: [List<Counts>], gels: [ModelGel]) -> List<Counts>? {
+  var plans: List<List<Counts>> = [[]]
+  for stacks in ranked {
+    var by_balances = Map<List<Int>, List<Counts>>()
+    for taken in plans {
+      for counts in stacks {
+        longer = copy taken + [counts]
+        left = balances(longer, gels)
+        if left.all(sheets => sheets >= 0) and not by_balances.has(left) {
+          by_balances[left] = longer
+        }
+      }
+    }
 
-  stacks = ranked.first() else return taken
-  for counts in stacks {
-    if first_plan(taken + [counts], ranked[1..], gels) is some(found) { return found }
+    plans = by_balances.values()
   }
 
-  none
+  plans.first()
 }
 
 fn model_plan(gels: [ModelGel], lamps: [Kelvin], wanted: Goal) -> Plan {
@@ -89,13 +98,13 @@ fn model_plan(gels: [ModelGel], lamps: [Kelvin], wanted: Goal) -> Plan {
       .sorted_by(counts => model_rank(counts, gels, lamp, wanted) else [])
 
     outcomes.push(if stacks.is_empty() { :no_match } else { :out_of_stock })
-    if first_plan([], ranked + [stacks], gels) is not none {
+    if first_plan(ranked + [stacks], gels) is not none {
       ranked.push(stacks)
       matched.push(at)
     }
   }
 
-  best = first_plan([], ranked, gels) else panic("there was a plan")
+  best = first_plan(ranked, gels) else panic("there was a plan")
   for at, counts in best {
     picks = List.filled_by(gels.size, one => List.filled(counts[one], one)).flat_map(part => part)
     outcomes[matched[at]] = :matched(picks)
