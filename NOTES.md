@@ -1,7 +1,7 @@
 # Notes
 
 ## Open questions
-- **Is there a largest stock?** The ticket gives none. A stock has to fit a 64-bit integer, as a temperature does, so `plan` refuses one above about 9 × 10^18.
+- **What should a plan's sheet show for a lamp outside 1,000 to 20,000 K?** The ticket gives every lamp the row that `sheet` draws, but `sheet` refuses such a lamp, and if it's unmatched, its After swatch would break rule 3. So `plan --out` refuses it too, matched or not: it names the lamp, saves nothing, prints no plan and exits 1. Without `--out`, it's planned as usual. A row with a blank swatch would be another answer.
 
 ## Rules that must always hold
 1. A stack's shift is the sum of its gels' whole mireds, so the same gels give the same result in any order.
@@ -13,6 +13,8 @@
 7. A plan never uses more sheets than I have, and each stack in it matches its lamp.
 8. A lamp goes unmatched only if my stock can't match it together with the matched lamps before it.
 9. In each row of a plan, the result and the percentage are what `through` gives for that lamp and stack.
+10. A plan's sheet and the printed plan agree: the same lamps in the same order, and each matched lamp with the same stack, result and percentage.
+11. Asking for a sheet never changes which gels a lamp gets.
 
 ## Other rules
 - Halves round up, so 3,200 K, which is 312.5 mireds, is 313. Mireds go back to kelvin in the same way.
@@ -28,15 +30,18 @@
 - Only a stack's final result has to be in range, and not the steps on the way.
 - `nearest` leaves out stacks whose result is out of range, and refuses if that's all of them. Of equally near stacks it takes the one with the fewest sheets, and then the one that passes the most light.
 - `nearest` has no limit on sheets. A stack of thousands takes seconds, and a far thicker one may never finish.
-- Only `plan` reads the `stock` column. A cell is whole sheets from 0, which all the lamps share, and a blank cell or no column is an endless roll. Any other cell, or a second such column, makes `plan` refuse the list and name the line.
+- Only `plan` reads the `stock` column. A cell is whole sheets from 0 up to what a 64-bit integer holds, which all the lamps share, and a blank cell or no column is an endless roll. Any other cell, or a second such column, makes `plan` refuse the list and name the line.
 - In a plan, a stack matches a lamp if it has at most `--sheets` sheets, misses by at most `--within` mireds, has a result in range and passes some light. It may be empty. The better stack passes more light, exactly. Ties go to fewer sheets, then the smaller miss either way, then more sheets of the earliest listed gel on which they differ.
 - Going in order, a lamp is matched if the stock can match it together with the matched lamps before it, even if they must take dimmer stacks. Of the plans that match those lamps, `plan` takes the one with the best stack for the first, then for the second, and so on.
 - An unmatched lamp is `out of stock` if endless stock would match it, and otherwise has `no match`.
-- A lamp's name is all before the last `=`, and can't be empty. Two lamps may share one. It may start with a dash, but has to follow `--` if it could be an option, as `-green=3200` or `--sheet=2` could.
+- A lamp's name is all before the last `=`, and can't be empty. Two lamps may share one. It may start with a dash, but has to follow `--` if it could be an option, as `-green=3200`, `-overhead=3200` or `--sheet=2` could.
 - With the default options and the sample's gels, a plan for twelve lamps takes two seconds at most, whatever the stock.
 - `light` spreads the light evenly over a cone, which is the whole sphere unless an angle is given.
 - `light` reads no gel list unless it's given gels. Without a distance it converts only between lux and foot-candles, and `--beam` is refused.
 - Light and percentages are printed to four significant digits, or as a whole number from 1,000 up to 10^15. A half rounds up, as it does for mireds. Below 0.0001 and from 10^15 up they have an exponent, so only a stack that passes no light shows 0%. A conversion that's too large or too small for a float is refused.
 - A row of `sheet` is a line of CSV, so a name that has a comma goes in double quotes. If any row is refused, nothing is saved.
-- `sheet` protects only the gel list that this run reads, and replaces any other file without asking.
+- `sheet` and `plan --out` protect only the gel list that this run reads, and replace any other file without asking. Naming that list as `--out` exits 2.
+- On a plan's sheet, a lamp's row is what `sheet` draws for it and its stack, with the gels in the order that the plan prints them, and the lamp's name or number in place of "Bare lamp". Both captions wrap, and the row fits the longer.
+- An unmatched lamp's After swatch is the same as its Before swatch, with a full bar, and its caption is just `out of stock` or `no match`.
+- `plan --out` saves the sheet before it prints the plan, even if it then exits 4. If the sheet can't be saved, it prints no plan and exits 3. If only the printing fails, the sheet stays. A run that exits 1 or 2 saves nothing.
 - A sheet's white is daylight of about 6,500 K. Its labels are in capitals without accents, with ? for a character that the font lacks. A fraction is set apart from a number beside it, so 1½ is drawn as 1 1/2.
