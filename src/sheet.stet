@@ -9,17 +9,19 @@ import ./reports
 import ./stack { Gel, Share, kelvin_through, share_passed, total_shift }
 import ./temperature { InRange }
 
-pub type Row { before: InRange, gels: List<Gel>, after: InRange }
+pub type Row { name: Text, before: InRange, gels: List<Gel>, after: InRange }
   // Only the lamp's true result is drawn, and so never one that's out of range.
   claim kelvin_through(@before, @gels) == @after
 
 // Returns none if the result is out of range.
-pub fn Row.of(lamp: InRange, take gels: List<Gel>) -> Row? {
+pub fn Row.of(lamp: InRange, take gels: List<Gel>, name: Str = "Bare lamp") -> Row? {
   claim (result is none) == (kelvin_through(lamp, old gels) is none)
-  claim if result is some(row) { row.before == lamp and row.gels == old gels }
+  claim if result is some(row) {
+    row.name == name and row.before == lamp and row.gels == old gels
+  }
 
   after = try kelvin_through(lamp, gels)
-  Row { before: lamp, gels, after }
+  Row { name, before: lamp, gels, after }
 }
 
 const margin = 16
@@ -42,7 +44,7 @@ const light_ink = srgb(0xdddddd)
 
 // Passes the PPM file to `add` a row at a time, so that a long sheet needs little memory.
 pub fn write_ppm<E>(rows: [Row], add: fn([u8]) fails E) {
-  add(ppm_header(width, rows.sum(row => row_height(caption(row)))))
+  add(ppm_header(width, rows.sum(row_height)))
   for row in rows { add(draw_row(row).bytes) }
 }
 
@@ -61,19 +63,18 @@ fn wrap(text: Str) -> List<Text> {
 
 const caption_top = bar_top + bar_height + 10
 
-fn row_height(caption_lines: [Text]) -> Int {
-  caption_top + caption_lines.size * line_height + margin / 2
+fn row_height(row: Row) -> Int {
+  caption_top + max(wrap(row.name).size, caption(row).size) * line_height + margin / 2
 }
 
 // The two swatches touch, since a slight difference only shows at an edge.
 fn draw_row(row: Row) -> Picture {
-  lines = caption(row)
-  var picture = Picture(width, row_height(lines), background)
+  var picture = Picture(width, row_height(row), background)
   middle = margin + swatch_width
   draw_swatch(edit picture, margin, "Before", row.before, share_passed([]))
   draw_swatch(edit picture, middle, "After", row.after, share_passed(row.gels))
-  draw_caption(edit picture, margin, ["Bare lamp"])
-  draw_caption(edit picture, middle, lines)
+  draw_caption(edit picture, margin, wrap(row.name))
+  draw_caption(edit picture, middle, caption(row))
   picture
 }
 

@@ -35,7 +35,7 @@ test "a gel and a half isn't labeled as eleven halves" {
 test "a long name is wrapped, and none of it is lost" {
   row = row_of(3_200, [Gel { ..full_blue, name: "Very {"x".repeat(60)}" }])
   expect caption(row)[..4] == ["VERY", "X".repeat(29), "X".repeat(29), "XX"]
-  expect draw_row(row).bytes.size == 3 * width * row_height(caption(row))
+  expect draw_row(row).bytes.size == 3 * width * row_height(row)
 }
 
 test "a result that's out of range makes no row" { expect Row.of(5_600, [full_blue]) is none }
@@ -165,6 +165,30 @@ test "each swatch is labeled with its title, its temperature and its own gels" {
   third = second + 236
   expect sheet.labels(16, third, 2) == ["BEFORE", "1,000 K", "BARE LAMP", ""]
   expect sheet.labels(384, third, 2) == ["AFTER", "1,000 K", "NO GELS", "0 MIREDS, PASSES 100%"]
+}
+
+fn named_row(name: Str, gels: [Gel]) -> Row { Row.of(3_200, gels, name) else panic("out of range") }
+
+test "a lamp's name wraps, and its row fits the longer caption" {
+  long_name = named_row("The big window behind the sofa, {"x".repeat(30)}", [full_blue])
+  long_stack = named_row("Key", [Gel { ..full_blue, name: "y".repeat(30) }])
+  sheet = saved([long_name, long_stack])
+  expect sheet.labels(16, 16, 4)[2..] == ["THE BIG WINDOW BEHIND THE", "SOFA,", "X".repeat(29), "X"]
+  expect sheet.labels(384, 16, 4)[2..] == ["FULL CTB", "-137 MIREDS, PASSES 34%", "", ""]
+
+  second = 16 + 280
+  expect sheet.labels(16, second, 3) == ["BEFORE", "3,200 K", "KEY", "", ""]
+  expect sheet.labels(384, second, 3)[2..] == ["Y".repeat(29), "Y", "-137 MIREDS, PASSES 34%"]
+  expect sheet.pixels.size == 3 * 768 * (280 + 258)
+}
+
+test "any name changes nothing but the caption below the before swatch" (name: Text) {
+  (named, bare) = (saved([named_row(name, [full_blue])]), saved([row_of(3_200, [full_blue])]))
+  for y in 0..236 {
+    first = 3 * (768 * y + if y < 184 { 0 } else { 384 })
+    end = 3 * 768 * (y + 1)
+    expect named.pixels[first..end] == bare.pixels[first..end]
+  }
 }
 
 type Mireds = Int where 50 <= it <= 1_000
