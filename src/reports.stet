@@ -149,6 +149,9 @@ fn lamp_table(gels: [Gel], lamps: [Lamp], target: InRange, outcomes: [Outcome]) 
   unicode.format_table(rows, [:left, :right, :right, :right, :right, :right, :left])
 }
 
+pub const out_of_stock_label = "out of stock"
+pub const no_match_label = "no match"
+
 data LampRow {
   kelvin: Text = "-",
   miss: Text = "-",
@@ -174,13 +177,13 @@ fn lamp_row(gels: [Gel], lamp: Kelvin, target: InRange, outcome: Outcome) -> Lam
         stack: stack_name(stacked),
       }
     }
-    :out_of_stock => LampRow { stack: "out of stock" }
-    :no_match => LampRow { stack: "no match" }
+    :out_of_stock => LampRow { stack: out_of_stock_label }
+    :no_match => LampRow { stack: no_match_label }
   }
 }
 
 // The strongest gel comes first, and equally strong ones stay in the list's order.
-fn stack_to_name(picks: Picks, gels: [Gel]) -> List<Gel> {
+pub fn stack_to_name(picks: Picks, gels: [Gel]) -> List<Gel> {
   claim is_permutation(result, stack_of(picks, gels))
 
   stacked = picks.map(at => gels[at])

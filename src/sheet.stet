@@ -5,11 +5,18 @@ import ./figures
 import ./font
 import ./lamp_color
 import ./picture { Area, Picture, letter_pitch, ppm_header }
+import ./plan { Lamp, Outcome }
 import ./reports
 import ./stack { Gel, Share, kelvin_through, share_passed, total_shift }
-import ./temperature { InRange }
+import ./temperature { InRange, Kelvin }
 
-pub type Row { name: Text, before: InRange, gels: List<Gel>, after: InRange }
+pub type Row {
+  name: Text,
+  before: InRange,
+  gels: List<Gel>,
+  after: InRange,
+  why_unmatched: Text? = none,
+}
   // Only the lamp's true result is drawn, and so never one that's out of range.
   claim kelvin_through(@before, @gels) == @after
 
@@ -22,6 +29,32 @@ pub fn Row.of(lamp: InRange, take gels: List<Gel>, name: Str = "Bare lamp") -> R
 
   after = try kelvin_through(lamp, gels)
   Row { name, before: lamp, gels, after }
+}
+
+pub data LampOutOfRange { kelvin: Kelvin }
+
+// A row for each lamp of a plan. A lamp that's out of range has no swatch, though it can be
+// planned.
+pub fn plan_rows(gels: [Gel], lamps: [Lamp], outcomes: [Outcome]) -> List<Row> {
+  var rows = List<Row>()
+  for at, lamp in lamps {
+    before = InRange.of(lamp.kelvin) else fail LampOutOfRange { kelvin: lamp.kelvin }
+    rows.push(planned_row(gels, lamp.name, before, outcomes[at]))
+  }
+
+  rows
+}
+
+fn planned_row(gels: [Gel], name: Str, lamp: InRange, outcome: Outcome) -> Row {
+  bare = Row { name, before: lamp, gels: [], after: lamp }
+  match outcome {
+    :matched(picks) => {
+      Row.of(lamp, reports.stack_to_name(picks, gels), name)
+        else panic("a match's result is in range")
+    }
+    :out_of_stock => Row { ..bare, why_unmatched: reports.out_of_stock_label }
+    :no_match => Row { ..bare, why_unmatched: reports.no_match_label }
+  }
 }
 
 const margin = 16
@@ -50,6 +83,8 @@ pub fn write_ppm<E>(rows: [Row], add: fn([u8]) fails E) {
 
 // The lines below the "after" swatch.
 fn caption(row: Row) -> List<Text> {
+  if row.why_unmatched is some(reason) { return wrap(reason) }
+
   shift = figures.signed(total_shift(row.gels))
   share = figures.percent(share_passed(row.gels))
   wrap(reports.stack_name(row.gels)) + wrap("{shift} mireds, passes {share}")

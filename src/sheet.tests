@@ -219,3 +219,46 @@ test "the left bar is full, and the right one is lit by the gels' product" (
     expect sheet.at(400 + x, 170)[0] == if x < lit { 0xdd } else { 0x44 }
   }
 }
+
+test "a plan's rows show each stack with its strongest gel first, or why there's none" {
+  gels = [Gel { name: "1/8 CTO", shift: 26, transmission: 0.85 }, full_blue]
+  lamps = [
+    Lamp { name: "key", kelvin: 3_200 },
+    Lamp { name: "sky", kelvin: 20_000 },
+    Lamp { name: "candle", kelvin: 1_000 },
+    Lamp { name: "4", kelvin: 5_000 },
+  ]
+  sheet = saved(plan_rows(gels, lamps, [:matched([0, 1]), :out_of_stock, :no_match, :matched([])]))
+  expect sheet.labels(16, 16, 2) == ["BEFORE", "3,200 K", "KEY", ""]
+  expect sheet.labels(384, 16, 2)
+    == ["AFTER", "4,950 K", "FULL CTB, 1/8 CTO", "-111 MIREDS, PASSES 28.9%"]
+
+  second = 16 + 236
+  expect sheet.labels(16, second, 1) == ["BEFORE", "20,000 K", "SKY"]
+  expect sheet.labels(384, second, 1) == ["AFTER", "20,000 K", "OUT OF STOCK"]
+
+  third = second + 214
+  expect sheet.labels(16, third, 1) == ["BEFORE", "1,000 K", "CANDLE"]
+  expect sheet.labels(384, third, 1) == ["AFTER", "1,000 K", "NO MATCH"]
+
+  fourth = third + 214
+  expect sheet.labels(16, fourth, 2) == ["BEFORE", "5,000 K", "4", ""]
+  expect sheet.labels(384, fourth, 2) == ["AFTER", "5,000 K", "NO GELS", "0 MIREDS, PASSES 100%"]
+  expect sheet.pixels.size == 3 * 768 * 2 * (236 + 214)
+}
+
+test "an unmatched lamp keeps its color, and has a full bar" {
+  outcome: Outcome = each(:out_of_stock, :no_match)
+  sheet = saved(plan_rows([full_blue], [Lamp { name: "key", kelvin: 3_200 }], [outcome]))
+  expect [16, 383, 384, 751].all(x => is_black_body(sheet.at(x, 80), 3_200))
+  for x in 0..336 { expect sheet.at(400 + x, 170)[0] == 0xdd }
+}
+
+test "a plan's lamp that's out of range makes no row, even if it's matched" {
+  (kelvin, shift) = each((999, -100), (20_001, 100))
+  outcome: Outcome = each(:matched([0]), :out_of_stock, :no_match)
+  lamps = [Lamp { name: "key", kelvin: 3_200 }, Lamp { name: "odd", kelvin }]
+  expect plan_rows([Gel { ..full_blue, shift }], lamps, [:no_match, outcome]) fails LampOutOfRange {
+    ..,
+  }
+}
