@@ -40,6 +40,7 @@ type Rows = List<Text> where it.size > 0
 data PlanOptions {
   within: Tolerance = 5,  // how far a lamp may miss the target
   sheets: Thickness = 3,  // the most sheets on one lamp
+  out: cli.File?,         // also save the plan's swatches in this PPM file
 }
 
 data SheetOptions {
@@ -53,7 +54,9 @@ data ThrowOptions {
 
 Options is cli.Cli { gels as "-g --gels FILE", command as "COMMAND" }
 
-PlanOptions is cli.Cli { within as "--within MIREDS", sheets as "--sheets N" }
+PlanOptions is cli.Cli {
+  within as "--within MIREDS", sheets as "--sheets N", out as "-o --out FILE"
+}
 
 SheetOptions is cli.Cli { out as "-o --out FILE" }
 
@@ -101,6 +104,8 @@ fn out_of_range(subject: Str) -> Failure {
 fn target_in_range(wanted: Kelvin) -> InRange {
   InRange.of(wanted) else fail out_of_range("the target of {figures.kelvin(wanted)}")
 }
+
+fn lamp_out_of_range(lamp: Kelvin) -> Failure { out_of_range("the lamp of {figures.kelvin(lamp)}") }
 
 fn result_out_of_range(lamp: Kelvin, gels: [Gel]) -> Failure {
   out_of_range("{figures.kelvin(lamp)} shifted by {figures.signed(stack.total_shift(gels))} mireds")
@@ -158,9 +163,23 @@ fn is_mistyped_option(operand: Str) -> Bool {
 }
 
 // Returns the exit code.
-fn show_plan(list: GelList, wanted: Kelvin, lamps: [plan.Lamp], options: PlanOptions) -> u8 {
+fn show_plan(
+  list_path: Path,
+  list: GelList,
+  wanted: Kelvin,
+  lamps: [plan.Lamp],
+  options: PlanOptions,
+) -> u8 {
   goal = Goal { target: target_in_range(wanted), within: options.within, sheets: options.sheets }
   chosen = plan.make(list.gels(), list.stock, lamps.map(lamp => lamp.kelvin), goal)
+  if options.out is some(file) {
+    rows = sheet.plan_rows(list.gels(), lamps, chosen.outcomes) catch e {
+      fail lamp_out_of_range(e.kelvin)
+    }
+
+    save_sheet(list_path, rows, file.path())
+  }
+
   print(reports.plan_tables(list.gels(), lamps, goal, chosen))
   if chosen.is_complete() { 0 } else { unmatched_exit_code }
 }
@@ -188,11 +207,11 @@ fn read_row(list: GelList, text: Str) -> sheet.Row {
   [cells] = (csv.rows(text, ',') catch _ { fail not_a_row }) else fail not_a_row
   kelvin = read_kelvin(cells[0])
   gels = find_gels(list, cells[1..])
-  lamp = InRange.of(kelvin) else fail out_of_range("the lamp of {figures.kelvin(kelvin)}")
+  lamp = InRange.of(kelvin) else fail lamp_out_of_range(kelvin)
   sheet.Row.of(lamp, gels) else fail result_out_of_range(lamp, gels)
 }
 
-fn save_sheet(list_path: Path, row_texts: [Text], out: Path) {
+fn save_sheet(list_path: Path, rows: [sheet.Row], out: Path) {
   // Nothing is saved over the gel list.
   claim before io.save_or_print(saved, _) {
     saved is some(path) and io.is_same_file(list_path, path) returned false
@@ -200,8 +219,6 @@ fn save_sheet(list_path: Path, row_texts: [Text], out: Path) {
 
   claim io.save_or_print.calls.size <= 1
 
-  list = read_gel_list(list_path)
-  rows = row_texts.map(text => read_row(list, text))
   {
     if io.is_same_file(list_path, out) { fail bad_input("--out would overwrite the gel list") }
     io.save_or_print(out, add => sheet.write_ppm(rows, add))
@@ -221,9 +238,9 @@ fn run(options: Options) -> u8 {
     :nearest(lamp, target) => {
       show_nearest(read_gel_list(list_path), read_kelvin(lamp), read_kelvin(target))
     }
-    :plan(target, lamps, limits) => {
+    :plan(target, lamps, planning) => {
       list = read_gel_list(list_path, reads_stock: true)
-      return show_plan(list, read_kelvin(target), read_lamps(texts_of(lamps)), limits)
+      return show_plan(list_path, list, read_kelvin(target), read_lamps(texts_of(lamps)), planning)
     }
     :light(output, names, throw) => {
       // A plain conversion doesn't need a gel list.
@@ -235,7 +252,10 @@ fn run(options: Options) -> u8 {
 
       show_light(output, read_throw(throw), gels)
     }
-    :sheet(rows, saving) => save_sheet(list_path, rows, saving.out.path())
+    :sheet(rows, saving) => {
+      list = read_gel_list(list_path)
+      save_sheet(list_path, rows.map(text => read_row(list, text)), saving.out.path())
+    }
   }
 
   0

@@ -415,8 +415,7 @@ fn row_of(lamp: InRange, stacked: [Gel]) -> sheet.Row {
 
 test "sheet saves a row for each lamp, in order" with scenarios {
   straw = Gel { name: "Straw, pale", shift: 26, transmission: 0.85 }
-  var expected = List<u8>()
-  sheet.write_ppm([row_of(5_600, [straw, straw]), row_of(3_200, [])], part => expected.extend(part))
+  expected = ppm_of([row_of(5_600, [straw, straw]), row_of(3_200, [])])
   with_gels(() => {
     write_file("gels.csv", `name,shift,transmission` + "\n" + `"Straw, pale",26,0.85`)
     expect run_command(`sheet '5600K,"Straw, pale","straw, pale"' 3200 -o s.ppm`)
@@ -472,6 +471,188 @@ test "whatever fails, the file holds the old sheet or the new one" with scenario
 
 test "two sheets that are saved to one file at once aren't mixed" with scenarios {
   with_gels(() => check_concurrent("sheet 3200,ND -o s.ppm", "sheet 5600 -o s.ppm"))
+}
+
+const stocked_gels = """
+  name,shift,transmission,stock
+  Full CTB,-137,0.34,1
+  3/4 CTB,-112,0.45,1
+  1/2 CTB,-78,0.55,0
+  1/4 CTB,-35,0.69,
+  1/8 CTB,-18,0.81,1
+  1/8 CTO,+26,0.85,2
+  1/4 CTO,+64,0.79,0
+  1/2 CTO,+109,0.71,1
+  3/4 CTO,+124,0.61,0
+  Full CTO,+159,0.55,0
+  ND 0.3,0,0.5,
+  ND 0.6,0,0.25,
+  """
+
+// A row of a plan's sheet, from the names of the sample's gels.
+fn named_row(name: Str, lamp: InRange, stacked: [Text]) -> sheet.Row {
+  list = gel_list.parse(sample_gels, false) catch _ { panic("the sample is a gel list") }
+  sheet.Row.of(lamp, stacked.map(gel => list.find(gel) else panic("not in the sample")), name)
+    else panic("out of range")
+}
+
+fn unmatched_row(name: Str, lamp: InRange, outcome: plan.Outcome) -> sheet.Row {
+  sheet.plan_rows([], [plan.Lamp { name, kelvin: lamp }], [outcome])[0]
+}
+
+fn ppm_of(rows: [sheet.Row]) -> List<u8> {
+  var file = List<u8>()
+  sheet.write_ppm(rows, part => file.extend(part))
+  file
+}
+
+test "plan saves a row for each lamp, and prints the plan" with scenarios {
+  with_list(stocked_gels, () => {
+    expect run_command("plan 5600 key=3200 fill=4300 --out set.ppm") == printed("""
+      Target 5,600 K, miss at most 5, sheets at most 3.
+      Lamp     Bare   Result  Miss  Passes  Stops  Stack
+      key   3,200 K  5,682 K    -3     34%    1.6  Full CTB
+      fill  4,300 K  5,556 K    +1  55.89%    0.8  1/4 CTB, 1/8 CTB
+
+      Gel       Sheets  Left
+      Full CTB       1     0
+      1/4 CTB        1  roll
+      1/8 CTB        1     0
+      """)
+    expect read_file_bytes("set.ppm") == ppm_of([
+      named_row("key", 3_200, ["Full CTB"]),
+      named_row("fill", 4_300, ["1/4 CTB", "1/8 CTB"]),
+    ])
+  })
+}
+
+test "plan replaces an old sheet, and labels a lamp with no name by its number" with scenarios {
+  window = "the big window behind the sofa, camera left"
+  with_list(sample_gels, () => {
+    write_file("set.ppm", "an old sheet\n")
+    expect run_command("plan 3200 '{window}=5600' 3200 fill=4300 -o set.ppm") == printed("""
+      Target 3,200 K, miss at most 5, sheets at most 3.
+      Lamp                                            Bare   Result  Miss  Passes  Stops  Stack
+      the big window behind the sofa, camera left  5,600 K  3,185 K    +1  60.35%    0.7  1/2 CTO, 1/8 CTO
+      2                                            3,200 K  3,200 K     0    100%    0.0  no gels
+      fill                                         4,300 K  3,215 K    -2  61.41%    0.7  3 x 1/8 CTO
+
+      Gel      Sheets  Left
+      1/8 CTO       4  roll
+      1/2 CTO       1  roll
+      """)
+    expect read_file_bytes("set.ppm") == ppm_of([
+      named_row(window, 5_600, ["1/2 CTO", "1/8 CTO"]),
+      named_row("2", 3_200, []),
+      named_row("fill", 4_300, ["1/8 CTO", "1/8 CTO", "1/8 CTO"]),
+    ])
+  })
+}
+
+test "plan saves its sheet even if it leaves lamps unmatched" with scenarios {
+  with_list(stocked_gels, () => {
+    expect run_command("plan 5600 key=3200 back=3200 side=3200 candle=1200 --out set.ppm")
+      == partly_planned("""
+        Target 5,600 K, miss at most 5, sheets at most 3.
+        Lamp       Bare   Result  Miss  Passes  Stops  Stack
+        key     3,200 K  5,464 K    +4  36.45%    1.5  3/4 CTB, 1/8 CTB
+        back    3,200 K  5,682 K    -3     34%    1.6  Full CTB
+        side    3,200 K        -     -       -      -  out of stock
+        candle  1,200 K        -     -       -      -  no match
+
+        Gel       Sheets  Left
+        Full CTB       1     0
+        3/4 CTB        1     0
+        1/8 CTB        1     0
+        """)
+    expect read_file_bytes("set.ppm") == ppm_of([
+      named_row("key", 3_200, ["3/4 CTB", "1/8 CTB"]),
+      named_row("back", 3_200, ["Full CTB"]),
+      unmatched_row("side", 3_200, :out_of_stock),
+      unmatched_row("candle", 1_200, :no_match),
+    ])
+  })
+}
+
+test "plan takes --out among its other options" with scenarios {
+  files: [(Str, [u8])] = [("truck.csv", sample_gels), ("looks/notes.txt", "day 2\n")]
+  scenarios.run(main, autostart: false, files: files, () => {
+    options = "--within 10 --out 'looks/day 2.ppm' --sheets 1"
+    expect run_command("--gels truck.csv plan 4300 key=3200 tube=4100 {options}") == printed("""
+      Target 4,300 K, miss at most 10, sheets at most 1.
+      Lamp     Bare   Result  Miss  Passes  Stops  Stack
+      key   3,200 K  4,255 K    +2     55%    0.9  1/2 CTB
+      tube  4,100 K  4,425 K    -7     81%    0.3  1/8 CTB
+
+      Gel      Sheets  Left
+      1/2 CTB       1  roll
+      1/8 CTB       1  roll
+      """)
+    expect read_file_bytes("looks/day 2.ppm")
+      == ppm_of([named_row("key", 3_200, ["1/2 CTB"]), named_row("tube", 4_100, ["1/8 CTB"])])
+  })
+}
+
+test "plan prints nothing if its sheet can't be saved" with scenarios {
+  with_list(sample_gels, () => {
+    expect run_command("plan 5600 key=3200 candle=1200 --out missing/set.ppm")
+      == failed(3, `can't save the sheet: "missing/set.ppm": no such file or folder`)
+  })
+}
+
+test "a plan that's refused saves nothing" with scenarios {
+  with_list(sample_gels, () => {
+    expect run_command("plan 900 key=3200 --out set.ppm")
+      == failed(1, "the target of 900 K is outside 1,000 K to 20,000 K")
+    expect run_command("plan 5600 key=warm --out set.ppm")
+      == failed(2, `"warm" isn't a temperature in whole kelvin, such as 3200`)
+    expect run_command("plan 5600 key=3200 --out set.ppm --sheets 5").exit_code == 2
+    expect run_command("plan 5600 key=3200 --out set.ppm --gels mine.csv").exit_code == 2
+    expect read_file_bytes("set.ppm") is none
+  })
+}
+
+test "a lamp that's out of range is planned, but refused on a sheet" with scenarios {
+  (lamp, shown, exit_code) = each((25_000, "25,000", 0), (999, "999", 4))
+  with_list(sample_gels, () => {
+    write_file("set.ppm", "old")
+    expect run_command("plan 5600 key=3200 odd={lamp}").exit_code == exit_code
+    expect run_command("plan 5600 key=3200 odd={lamp} -o set.ppm")
+      == failed(1, "the lamp of {shown} K is outside 1,000 K to 20,000 K")
+    expect read_file("set.ppm") == "old"
+  })
+}
+
+test "a plan's sheet isn't saved over the gel list" with scenarios {
+  with_gels(() => {
+    expect run_command("plan 5600 3200 -o ./gels.csv")
+      == failed(2, "--out would overwrite the gel list")
+    expect read_file("gels.csv") == gels
+
+    write_file("mine.csv", gels)
+    expect run_command("plan 5600 3200 -g mine.csv -o mine.csv")
+      == failed(2, "--out would overwrite the gel list")
+    expect read_file("mine.csv") == gels
+  })
+}
+
+test "a lamp whose name starts with -o isn't taken for a file to save" with scenarios {
+  with_gels(() => {
+    expect run_command("plan 3200 3200 -overhead=3200").exit_code == 2
+    expect run_command("plan 3200 -- -overhead=3200").stdout.contains("\n-overhead  3,200 K")
+    expect read_file_bytes("verhead=3200") is none
+  })
+}
+
+test "whatever fails, the file holds the old sheet or the plan's" with scenarios {
+  with_gels(() => {
+    write_file("s.ppm", "old")
+    check_all_or_nothing("plan 5600 3200 -o s.ppm")
+  })
+}
+
+test "two plans that are saved to one file at once aren't mixed" with scenarios {
+  with_gels(() => check_concurrent("plan 5600 3200 -o s.ppm", "plan 3200 5600 -o s.ppm"))
 }
 
 // The tests below draw a gel list, and check what's printed with arithmetic of their own.

@@ -53,11 +53,26 @@ ln gels.csv hard.ppm
 expect_exit 2 sheet 3200 --out hard.ppm
 expect_text err 'would overwrite the gel list'
 
+expect_exit 4 plan 5600 key=3200 candle=1200 -o set.ppm
+expect_text out 'no match'
+[ "$(wc -c < set.ppm)" -eq $((15 + 768 * (236 + 214) * 3)) ]
+
+for list in link.ppm hard.ppm; do
+  expect_exit 2 plan 5600 3200 --out "$list"
+  expect_text err 'would overwrite the gel list'
+done
+
 if [ -c /dev/full ]; then
   code=0
   "$PROGRAM" list > /dev/full 2> err || code=$?
   [ "$code" = 3 ]
   expect_text err 'the output is incomplete'
+
+  # The sheet is saved before the plan is printed.
+  code=0
+  "$PROGRAM" plan 5600 key=3200 candle=1200 -o kept.ppm > /dev/full 2> err || code=$?
+  [ "$code" = 3 ]
+  cmp set.ppm kept.ppm
 fi
 
 expect_exit 0 --help
