@@ -574,6 +574,14 @@ test "plan saves its sheet even if it leaves lamps unmatched" with scenarios {
   })
 }
 
+test "a plan's rows are the ones that sheet draws, but for their names" with scenarios {
+  with_list(sample_gels, () => {
+    expect run_command("plan 3200 'Bare lamp=5600' 'Bare lamp=3200' -o plan.ppm").exit_code == 0
+    expect run_command("sheet '5600,1/2 CTO,1/8 CTO' 3200 -o sheet.ppm").exit_code == 0
+    expect read_file_bytes("plan.ppm") is some(saved) and read_file_bytes("sheet.ppm") == saved
+  })
+}
+
 test "plan takes --out among its other options" with scenarios {
   files: [(Str, [u8])] = [("truck.csv", sample_gels), ("looks/notes.txt", "day 2\n")]
   scenarios.run(main, autostart: false, files: files, () => {
@@ -847,5 +855,49 @@ test "each row of plan is what through gives, and the second table adds them up"
     totals: List<List<Text>> =
       List.filled_by(3, at => [names[at], "{used.count(sheet => sheet == at)}", "roll"])
     expect rows[min(7, rows.size)..] == totals.filter(total => total[1] != "0")
+  })
+}
+
+type Few = Int where 0 <= it <= 3
+
+test "a plan is the same with a sheet, and the sheet shows what's printed" (
+  drawn: Drawn,
+  in_stock: [Few; 3],
+  target: InRange,
+  stacks: [Sheets; 3],
+) with scenarios {
+  var list = "name,shift,transmission,stock\n"
+  for at, (shift, light) in drawn {
+    list.add("{names[at]},{shift},{light / 100}.{(light % 100).zero_pad(2)},{in_stock[at]}\n")
+  }
+
+  lamps = stacks.map(stacked => {
+    shift = stacked.first_items(3).sum(at => drawn[at].0)
+    nearest_reciprocal(max(nearest_reciprocal(target) - shift, 1))
+  })
+
+  with_list(list, () => {
+    drawable = lamps.filter(lamp => 1_000 <= lamp <= 20_000)
+    if drawable.size < lamps.size {
+      refused = run_command("plan {target} {lamps.map(lamp => "{lamp}").join(" ")} -o s.ppm")
+      expect refused.exit_code == 1 and refused.stdout == "" and read_file_bytes("s.ppm") is none
+    }
+
+    command = "plan {target} key={target} {drawable.map(lamp => "{lamp}").join(" ")}"
+    answer = run_command("{command} -o s.ppm")
+    expect answer == run_command(command)
+
+    listed = (gel_list.parse(list, false) catch _ { panic("a gel list") }).gels()
+    rows = answer.stdout.lines()[2..3 + drawable.size].map(line => {
+      cells = cells_of(line)
+      (name, lamp) = (cells[0], number_in(cells[1]))
+      if cells[6] == "out of stock" { return unmatched_row(name, lamp, :out_of_stock) }
+      if cells[6] == "no match" { return unmatched_row(name, lamp, :no_match) }
+
+      sheet.Row.of(lamp, sheets_named(cells[6]).map(at => listed[at]), name)
+        else panic("out of range")
+    })
+
+    expect read_file_bytes("s.ppm") == ppm_of(rows)
   })
 }

@@ -33,3 +33,10 @@ awk 'BEGIN {
 }' > stock.csv
 "$PROGRAM" plan 3200 $(repeat 12 5600) --gels stock.csv > plan.txt
 [ "$(grep -c '^g-*[0-9]*  *1  *0$' plan.txt)" -eq 20 ]
+
+# A name of 1,200 words takes 200 lines on a sheet, and twelve lamps have one each.
+name=$(repeat 1200 lamp | tr '\n' ' ')
+set --
+for lamp in $(repeat 12 5600); do set -- "$@" "$name=$lamp"; done
+"$PROGRAM" plan 3200 "$@" --gels stock.csv --out set.ppm > named.txt
+[ "$(wc -c < set.ppm)" -eq $((17 + 12 * 768 * (192 + 200 * 22) * 3)) ]
