@@ -162,6 +162,14 @@ fn is_mistyped_option(operand: Str) -> Bool {
     and first != "--"
 }
 
+spec fn goal_of(wanted: Kelvin, within: Tolerance, sheets: Thickness) -> Goal? {
+  Goal { target: try InRange.of(wanted), within, sheets }
+}
+
+fn plan_for(list: GelList, lamps: [plan.Lamp], goal: Goal) -> plan.Plan {
+  plan.make(list.gels(), list.stock, lamps.map(lamp => lamp.kelvin), goal)
+}
+
 // Returns the exit code.
 fn show_plan(
   list_path: Path,
@@ -170,8 +178,24 @@ fn show_plan(
   lamps: [plan.Lamp],
   options: PlanOptions,
 ) -> u8 {
+  // One plan is both printed and saved, and --out has no part in making it.
+  claim before print(text) {
+    goal_of(wanted, options.within, options.sheets) is some(asked)
+      and text == reports.plan_tables(list.gels(), lamps, asked, plan_for(list, lamps, asked))
+  }
+
+  claim before save_sheet(_, saved, _) {
+    goal_of(wanted, options.within, options.sheets) is some(asked)
+      and saved == sheet.plan_rows(list.gels(), lamps, plan_for(list, lamps, asked).outcomes)
+  }
+
+  // A sheet is saved only if it's asked for, and then no plan is printed without it.
+  claim if options.out is none { save_sheet never called }
+  claim before print(_) { options.out is none or save_sheet returned _ }
+  claim if succeeds { print returned _ }
+
   goal = Goal { target: target_in_range(wanted), within: options.within, sheets: options.sheets }
-  chosen = plan.make(list.gels(), list.stock, lamps.map(lamp => lamp.kelvin), goal)
+  chosen = plan_for(list, lamps, goal)
   if options.out is some(file) {
     rows = sheet.plan_rows(list.gels(), lamps, chosen.outcomes) catch e {
       fail lamp_out_of_range(e.kelvin)

@@ -152,7 +152,7 @@ fn lamp_table(gels: [Gel], lamps: [Lamp], target: InRange, outcomes: [Outcome]) 
 pub const out_of_stock_label = "out of stock"
 pub const no_match_label = "no match"
 
-data LampRow {
+pub data LampRow {
   kelvin: Text = "-",
   miss: Text = "-",
   passes: Text = "-",
@@ -160,7 +160,7 @@ data LampRow {
   stack: Text,
 }
 
-fn lamp_row(gels: [Gel], lamp: Kelvin, target: InRange, outcome: Outcome) -> LampRow {
+pub fn lamp_row(gels: [Gel], lamp: Kelvin, target: InRange, outcome: Outcome) -> LampRow {
   // The figures are the ones that `through` works out for the stack that the row names.
   claim if outcome is :matched(picks) {
     describes_lamp(result, stack_to_name(picks, gels), lamp, to_mireds(target) - to_mireds(lamp))

@@ -19,6 +19,8 @@ pub type Row {
 }
   // Only the lamp's true result is drawn, and so never one that's out of range.
   claim kelvin_through(@before, @gels) == @after
+  // An unmatched lamp burns as it is.
+  claim if @why_unmatched is not none { @gels.is_empty() and @after == @before }
 
 // Returns none if the result is out of range.
 pub fn Row.of(lamp: InRange, take gels: List<Gel>, name: Str = "Bare lamp") -> Row? {
@@ -36,6 +38,15 @@ pub data LampOutOfRange { kelvin: Kelvin }
 // A row for each lamp of a plan. A lamp that's out of range has no swatch, though it can be
 // planned.
 pub fn plan_rows(gels: [Gel], lamps: [Lamp], outcomes: [Outcome]) -> List<Row> {
+  claim succeeds == every lamp in lamps { 1_000 <= lamp.kelvin <= 20_000 }
+  claim if succeeds {
+    result.size == lamps.size and every at, row in result {
+      row.name == lamps[at].name
+        and row.before == lamps[at].kelvin
+        and row == planned_row(gels, row.name, row.before, outcomes[at])
+    }
+  }
+
   var rows = List<Row>()
   for at, lamp in lamps {
     before = InRange.of(lamp.kelvin) else fail LampOutOfRange { kelvin: lamp.kelvin }
@@ -46,7 +57,15 @@ pub fn plan_rows(gels: [Gel], lamps: [Lamp], outcomes: [Outcome]) -> List<Row> {
 }
 
 fn planned_row(gels: [Gel], name: Str, lamp: InRange, outcome: Outcome) -> Row {
-  bare = Row { name, before: lamp, gels: [], after: lamp }
+  claim result.name == name and result.before == lamp
+  claim (result.why_unmatched is none) == (outcome is :matched(_))
+  claim every target: InRange {
+    if reports.lamp_row(gels, lamp, target, outcome) returns printed {
+      agrees_with(result, printed)
+    }
+  }
+
+  bare = Row.of(lamp, [], name) else panic("a bare lamp keeps its own kelvin")
   match outcome {
     :matched(picks) => {
       Row.of(lamp, reports.stack_to_name(picks, gels), name)
@@ -55,6 +74,16 @@ fn planned_row(gels: [Gel], name: Str, lamp: InRange, outcome: Outcome) -> Row {
     :out_of_stock => Row { ..bare, why_unmatched: reports.out_of_stock_label }
     :no_match => Row { ..bare, why_unmatched: reports.no_match_label }
   }
+}
+
+// The sheet's row has the printed row's stack, result and percentage, or its reason for having
+// none.
+spec fn agrees_with(row: Row, printed: reports.LampRow) -> Bool {
+  if row.why_unmatched is some(reason) { return printed.stack == reason }
+
+  printed.stack == reports.stack_name(row.gels)
+    and printed.kelvin == figures.kelvin(row.after)
+    and printed.passes == figures.percent(share_passed(row.gels))
 }
 
 const margin = 16
