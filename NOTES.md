@@ -34,7 +34,7 @@
 - In a plan, a stack matches a lamp if it has at most `--sheets` sheets, misses by at most `--within` mireds, has a result in range and passes some light. It may be empty. The better stack passes more light, exactly. Ties go to fewer sheets, then the smaller miss either way, then more sheets of the earliest listed gel on which they differ.
 - Going in order, a lamp is matched if the stock can match it together with the matched lamps before it, even if they must take dimmer stacks. Of the plans that match those lamps, `plan` takes the one with the best stack for the first, then for the second, and so on.
 - An unmatched lamp is `out of stock` if endless stock would match it, and otherwise has `no match`.
-- A lamp's name is all before the last `=`, and can't be empty. Two lamps may share one. It may start with a dash, but has to follow `--` if it could be an option, as `-green=3200`, `-overhead=3200` or `--sheet=2` could.
+- A lamp's name is all before the last `=`, and can't be empty. Two lamps may share one. It may start with a dash, but has to follow `--` if it could be an option, as `-green=3200`, `-overhead=3200` or `--sheet=2` could. So `plan` needs a space in `-o set.ppm`.
 - With the default options and the sample's gels, a plan for twelve lamps takes two seconds at most, whatever the stock.
 - `light` spreads the light evenly over a cone, which is the whole sphere unless an angle is given.
 - `light` reads no gel list unless it's given gels. Without a distance it converts only between lux and foot-candles, and `--beam` is refused.

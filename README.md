@@ -63,7 +63,11 @@ What will it look like? Each row of the sheet is a lamp and its gels, with comma
 
     $ mired sheet "3200,Full CTB" "5600,1/2 CTO,1/4 CTO" --out tmp/swatches.ppm
 
-The exit code is 1 if a temperature is refused for being outside 1,000 to 20,000 K, 2 for a mistake in the command or the gel list, 3 if the output couldn't be written, and 4 if a plan was printed but leaves a lamp unmatched. NOTES.md has the smaller rules.
+To show the crew a plan, give `plan` an `--out` (or `-o`) too. It prints the plan as usual, and saves a row for each lamp, with the lamp's name below its Before swatch. An unmatched lamp is drawn as it is, with `out of stock` or `no match`. Both commands replace the file without asking, unless it's your gel list, and neither draws a lamp outside 1,000 to 20,000 K.
+
+    $ mired plan 5600 key=3200 fill=4300 --out tmp/set.ppm
+
+The exit code is 1 if a temperature is refused for being outside 1,000 to 20,000 K, 2 for a mistake in the command or the gel list, 3 if the output or the sheet couldn't be written, and 4 if a plan was printed but leaves a lamp unmatched. NOTES.md has the smaller rules.
 
 ## What's proved
 The proofs start from the gels and numbers that were read. They're about answers that are given, and don't rule out a crash or a long wait. Nearness is measured in whole mireds.
@@ -78,6 +82,8 @@ The proofs start from the gels and numbers that were read. They're about answers
 - A lamp goes unmatched only if your stock can't match it together with the matched lamps before it. It's then out of stock if some stack of your gels matches it, and has no match if none does.
 - No other plan for the same lamps has a better stack for the first lamp on which the two differ. Better means more light, then fewer sheets, then the smaller miss, then the gels that are listed first.
 - A matched lamp's row is made from its own stack, and its result and percentage come from the calculations that `through` uses. The proofs about a plan stop before its rows are put in tables and printed.
+- A plan's sheet has a row for each lamp, in order, with its name and its bare temperature. A matched lamp's row has the stack, result and percentage of its printed row, and an unmatched one's has no gels and the same reason. The rows are refused only if a lamp is out of range. This stops before either row is drawn or printed.
+- The plan that's saved is the one that's printed, and `--out` has no part in making it. Without `--out`, `plan` saves nothing, and with it, no plan is printed until the sheet is saved.
 - The only file that the program changes is the sheet, which it saves only after checking that it isn't the gel list that it's using. That check is made on every run.
 
 ## What's only tested
@@ -88,5 +94,5 @@ The proofs start from the gels and numbers that were read. They're about answers
 - Writing numbers and the names of stacks as text, and putting them in their tables. The output of `through`, `nearest`, `light` and `plan` is read back and checked on generated gel lists.
 - The conversions between lumens, lux and foot-candles of the bare lamp, which are done in floats.
 - The swatches' red, green and blue, which are within 1 in 255 of Planck's law at 14 temperatures from 1,000 to 20,000 K.
-- The drawing of a sheet. Its colors, titles, temperatures, captions and bars are read back from its pixels.
+- The drawing of a sheet. Its colors, titles, temperatures, captions and bars are read back from its pixels. A plan's saved sheet is compared with its printed table on generated gel lists.
 - That a sheet is saved whole or not at all.
