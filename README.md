@@ -70,29 +70,30 @@ To show the crew a plan, give `plan` an `--out` (or `-o`) too. It prints the pla
 The exit code is 1 if a temperature is refused for being outside 1,000 to 20,000 K, 2 for a mistake in the command or the gel list, 3 if the output or the sheet couldn't be written, and 4 if a plan was printed but leaves a lamp unmatched. NOTES.md has the smaller rules.
 
 ## What's proved
-The proofs start from the gels and numbers that were read. They're about answers that are given, and don't rule out a crash or a long wait. Nearness is measured in whole mireds.
+The proofs are about the calculations. They start from the gels, stock and numbers that a calculation is given, and stop before its answer is laid out in a table or drawn. They don't rule out a crash or a long wait. Nearness is measured in whole mireds.
 
 - A temperature's mireds are the whole number nearest a million divided by it, and shifted mireds go back to kelvin in the same way. Rounding never makes a warming stack cool a lamp, or a cooling one warm it.
 - A stack's shift is the sum of its gels' shifts, and its transmission is their exact product, which is never above the least transparent gel's. The order of the gels changes neither.
-- A stack's percentage, and what it leaves of the bare lumens, lux or foot-candles, are rounded just once from that exact product. The percentage is never above any of its gels', a gelled amount is never above the bare one, and neither is 0 if any light is left. A bar's lit length is the nearest whole number of pixels. These proofs stop at the rounded number, before it's written or drawn.
-- The calculation gives a result exactly when it's from 1,000 to 20,000 K. Each row of a sheet holds such a result, and it's the right one for that lamp and those gels. This stops before the row is drawn.
+- A stack's percentage, and what it leaves of the bare lumens, lux or foot-candles, are rounded just once from that exact product. The percentage is never above any of its gels', a gelled amount is never above the bare one, and neither is 0 if any light is left. A bar's lit length is the nearest whole number of pixels.
+- The calculation gives a result exactly when it's from 1,000 to 20,000 K. Each row of a sheet holds such a result, and it's the right one for that lamp and those gels.
 - Of all stacks of your gels whose result is in range, none comes nearer the target than the one in the last row of `nearest`, and for each of them some row is as near with no more sheets. Each row is nearer and thicker than the one above, and no stack that's as near and as thick passes more light.
-- Each row of `nearest` is a stack of your gels, and its sheets, result, shift, miss and percentage are that stack's. If the command answers, it prints the table that's made from those rows. The proof stops at laying them out under their headings, and leaves out the line above the table.
+- Each row of `nearest` is a stack of your gels, and its sheets, result, shift, miss and percentage are that stack's. If the command answers, it prints the table that's made from those rows. The line above the table is only tested.
 - A plan never uses more sheets of a gel than you have, and what it counts as left is the rest. Each stack in it matches its lamp: it's within both limits, its result is in range, and it passes some light.
 - A lamp goes unmatched only if your stock can't match it together with the matched lamps before it. It's then out of stock if some stack of your gels matches it, and has no match if none does.
 - No other plan for the same lamps has a better stack for the first lamp on which the two differ. Better means more light, then fewer sheets, then the smaller miss, then the gels that are listed first.
-- A matched lamp's row is made from its own stack, and its result and percentage come from the calculations that `through` uses. The proofs about a plan stop before its rows are put in tables and printed.
-- A plan's sheet has a row for each lamp, in order, with its name and its bare temperature. A matched lamp's row has the stack, result and percentage of its printed row, and an unmatched one's has no gels and the same reason. The rows are refused only if a lamp is out of range. This stops before either row is drawn or printed.
-- The plan that's saved is the one that's printed, and `--out` has no part in making it. Without `--out`, `plan` saves nothing, and with it, no plan is printed until the sheet is saved.
-- The only file that the program changes is the sheet, which it saves only after checking that it isn't the gel list that it's using. That check is made on every run.
+- The result and percentage for a lamp's planned stack come from the calculations that `through` uses.
+- A plan's sheet has a row for each lamp, in order, with its name and its bare temperature. A matched lamp's stack, result and share of light are the same for the sheet as for the table. An unmatched one has no gels, and the same reason in both. The rows are refused only if a lamp is out of range.
+- The sheet and the table are made from one plan, and `--out` has no part in making it. Without `--out`, `plan` saves nothing. With it, the sheet is saved before the plan is printed, but it's only tested that a failed save stops the printing.
+- The only file that the program changes is the sheet. Before each save, it checks that the file isn't the gel list. It's only tested that this check is given the list that you're using.
 
 ## What's only tested
-- Reading the gel list, its stock and the command line, and giving each command what was read.
+- Reading the gel list, its stock and the command line, and giving each calculation what was read.
 - That a command answers whenever its calculation has a result, and that `through`, `light` and `plan` print what was calculated.
 - That `plan` always finds its plan, which is compared with trying every plan on generated lists. Its stops, its exit code and its table of sheets are only tested too.
+- That each line of a printed plan shows its own lamp's stack, or the right words for why it has none.
 - That twelve lamps take two seconds at most, with the default options and the sample's gels. The test has some of the hardest stocks that a search found, and none of those took over half a second.
 - Writing numbers and the names of stacks as text, and putting them in their tables. The output of `through`, `nearest`, `light` and `plan` is read back and checked on generated gel lists.
 - The conversions between lumens, lux and foot-candles of the bare lamp, which are done in floats.
 - The swatches' red, green and blue, which are within 1 in 255 of Planck's law at 14 temperatures from 1,000 to 20,000 K.
-- The drawing of a sheet. Its colors, titles, temperatures, captions and bars are read back from its pixels. A plan's saved sheet is compared with its printed table on generated gel lists.
-- That a sheet is saved whole or not at all.
+- The drawing of a sheet. Its colors, titles, temperatures, names, stacks, percentages and bars are read back from its pixels. A plan's saved sheet is compared with its printed table on generated gel lists.
+- That the sheet is saved in the file that you name, whole or not at all, and that a failed save is reported.
