@@ -620,14 +620,25 @@ test "a plan that's refused saves nothing" with scenarios {
   })
 }
 
-test "a lamp that's out of range is planned, but refused on a sheet" with scenarios {
-  (lamp, shown, exit_code) = each((25_000, "25,000", 0), (999, "999", 4))
+test "a lamp that's out of range costs neither the plan nor its sheet" with scenarios {
   with_list(sample_gels, () => {
     write_file("set.ppm", "old")
-    expect run_command("plan 5600 key=3200 odd={lamp}").exit_code == exit_code
-    expect run_command("plan 5600 key=3200 odd={lamp} -o set.ppm")
-      == failed(1, "the lamp of {shown} K is outside 1,000 K to 20,000 K")
-    expect read_file("set.ppm") == "old"
+    expect run_command("plan 5600 sky=25000 ember=900 100 key=3200 -o set.ppm")
+      == partly_planned("""
+        Target 5,600 K, miss at most 5, sheets at most 3.
+        Lamp       Bare   Result  Miss  Passes  Stops  Stack
+        sky    25,000 K  5,714 K    -4  60.35%    0.7  1/2 CTO, 1/8 CTO
+        ember     900 K        -     -       -      -  no match
+        3         100 K        -     -       -      -  no match
+        key     3,200 K  5,464 K    +4  36.45%    1.5  3/4 CTB, 1/8 CTB
+
+        Gel      Sheets  Left
+        3/4 CTB       1  roll
+        1/8 CTB       1  roll
+        1/8 CTO       1  roll
+        1/2 CTO       1  roll
+        """)
+    expect read_file_bytes("set.ppm") is some(saved) and saved.starts_with("P6\n768 900\n255\n")
   })
 }
 
