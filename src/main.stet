@@ -194,6 +194,16 @@ fn show_plan(
   claim before print(_) { options.out is none or save_sheet returned _ }
   claim if succeeds { print returned _ }
 
+  // Only a failed save keeps a plan from being printed, and --out has no part in the exit code.
+  claim goal_of(wanted, options.within, options.sheets) is none
+    or save_sheet failed _
+    or print called
+
+  claim if succeeds {
+    goal_of(wanted, options.within, options.sheets) is some(asked)
+      and result == if plan_for(list, lamps, asked).is_complete() { 0 } else { 4 }
+  }
+
   goal = Goal { target: target_in_range(wanted), within: options.within, sheets: options.sheets }
   chosen = plan_for(list, lamps, goal)
   if options.out is some(file) {
