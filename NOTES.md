@@ -1,7 +1,7 @@
 # Notes
 
 ## Open questions
-- **What should a plan's sheet show for a lamp outside 1,000 to 20,000 K?** The ticket gives every lamp the row that `sheet` draws, but `sheet` refuses such a lamp, and if it's unmatched, its After swatch would break rule 3. So `plan --out` refuses it too, matched or not: it names the lamp, saves nothing, prints no plan and exits 1. Without `--out`, it's planned as usual. A row with a blank swatch would be another answer.
+None.
 
 ## Rules that must always hold
 1. A stack's shift is the sum of its gels' whole mireds, so the same gels give the same result in any order.
@@ -14,12 +14,13 @@
 8. A lamp goes unmatched only if my stock can't match it together with the matched lamps before it.
 9. In each row of a plan, the result and the percentage are what `through` gives for that lamp and stack.
 10. A plan's sheet and the printed plan agree: the same lamps in the same order, and each matched lamp with the same stack, result and percentage.
-11. Asking for a sheet never changes which gels a lamp gets.
+11. Asking for a sheet never changes which gels a lamp gets. Whenever its sheet can be saved, a plan is printed with the same text and exit code as without `--out`.
+12. No color is ever drawn for a temperature outside 1,000 to 20,000 K.
 
 ## Other rules
 - Halves round up, so 3,200 K, which is 312.5 mireds, is 313. Mireds go back to kelvin in the same way.
 - Through gels that shift it by 0, a lamp keeps its own kelvin. By way of whole mireds, 3,200 K would come back as 3,195 K.
-- The range of 1,000 to 20,000 K applies to results, targets and "before" swatches. Any other lamp may be outside it, so a 25,000 K sky can be corrected into range.
+- The range of 1,000 to 20,000 K applies to results, targets and the lamps of `sheet`. Any other lamp may be outside it, so a 25,000 K sky can be corrected into range.
 - Nearness is measured in whole mireds, so a lamp that's within one of the target may get a stack that looks worse: from 16,100 K (62) to 16,000 K (63), the nearest is four sheets that give 15,873 K (63).
 - A stack may use a gel more than once. Its name puts no quotes around a gel's, so one sheet of a gel named "2 x CTB" reads like two of "CTB".
 - The gel list has to give each gel's name, shift and transmission. A transmission of exactly 0 or 1 is allowed.
@@ -42,6 +43,7 @@
 - A row of `sheet` is a line of CSV, so a name that has a comma goes in double quotes. If any row is refused, nothing is saved.
 - `sheet` and `plan --out` protect only the gel list that this run reads, and replace any other file without asking. Naming that list as `--out` exits 2.
 - On a plan's sheet, a lamp's row is what `sheet` draws for it and its stack, with the gels in the order that the plan prints them, and the lamp's name or number in place of "Bare lamp". Both captions wrap, and the row fits the longer.
+- A swatch with no color has its title and kelvin on the sheet's background, in the captions' ink, and its bar as usual. From a billion kelvin up, the type is smaller, so that it stays inside the swatch.
 - An unmatched lamp's After swatch is the same as its Before swatch, with a full bar, and its caption is just `out of stock` or `no match`.
 - `plan --out` saves the sheet before it prints the plan, even if it then exits 4. If the sheet can't be saved, it prints no plan and exits 3. If only the printing fails, the sheet stays. A run that exits 1 or 2 saves nothing.
 - A sheet's white is daylight of about 6,500 K. Its labels are in capitals without accents, with ? for a character that the font lacks. A fraction is set apart from a number beside it, so 1½ is drawn as 1 1/2.

@@ -63,7 +63,7 @@ What will it look like? Each row of the sheet is a lamp and its gels, with comma
 
     $ mired sheet "3200,Full CTB" "5600,1/2 CTO,1/4 CTO" --out tmp/swatches.ppm
 
-To show the crew a plan, give `plan` an `--out` (or `-o`) too. It prints the plan as usual, and saves a row for each lamp, with the lamp's name below its Before swatch. An unmatched lamp is drawn as it is, with `out of stock` or `no match`. Both commands replace the file without asking, unless it's your gel list, and neither draws a lamp outside 1,000 to 20,000 K.
+To show the crew a plan, give `plan` an `--out` (or `-o`) too. It prints the plan as usual, and saves a row for each lamp, with the lamp's name below its Before swatch. An unmatched lamp is drawn as it is, with `out of stock` or `no match`. A lamp outside 1,000 to 20,000 K gets its row too, but a swatch at such a temperature has no color. `sheet` refuses such a lamp. Both commands replace the file without asking, unless it's your gel list.
 
     $ mired plan 5600 key=3200 fill=4300 --out tmp/set.ppm
 
@@ -75,15 +75,15 @@ The proofs are about the calculations. They start from the gels, stock and numbe
 - A temperature's mireds are the whole number nearest a million divided by it, and shifted mireds go back to kelvin in the same way. Rounding never makes a warming stack cool a lamp, or a cooling one warm it.
 - A stack's shift is the sum of its gels' shifts, and its transmission is their exact product, which is never above the least transparent gel's. The order of the gels changes neither.
 - A stack's percentage, and what it leaves of the bare lumens, lux or foot-candles, are rounded just once from that exact product. The percentage is never above any of its gels', a gelled amount is never above the bare one, and neither is 0 if any light is left. A bar's lit length is the nearest whole number of pixels.
-- The calculation gives a result exactly when it's from 1,000 to 20,000 K. Each row of a sheet holds such a result, and it's the right one for that lamp and those gels.
+- The calculation gives a result exactly when it's from 1,000 to 20,000 K. Each row of a sheet, other than an unmatched lamp's, holds such a result, and it's the right one for that lamp and those gels. A color is worked out for a swatch exactly when its temperature is in that range.
 - Of all stacks of your gels whose result is in range, none comes nearer the target than the one in the last row of `nearest`, and for each of them some row is as near with no more sheets. Each row is nearer and thicker than the one above, and no stack that's as near and as thick passes more light.
 - Each row of `nearest` is a stack of your gels, and its sheets, result, shift, miss and percentage are that stack's. If the command answers, it prints the table that's made from those rows. The line above the table is only tested.
 - A plan never uses more sheets of a gel than you have, and what it counts as left is the rest. Each stack in it matches its lamp: it's within both limits, its result is in range, and it passes some light.
 - A lamp goes unmatched only if your stock can't match it together with the matched lamps before it. It's then out of stock if some stack of your gels matches it, and has no match if none does.
 - No other plan for the same lamps has a better stack for the first lamp on which the two differ. Better means more light, then fewer sheets, then the smaller miss, then the gels that are listed first.
 - The result and percentage for a lamp's planned stack come from the calculations that `through` uses.
-- A plan's sheet has a row for each lamp, in order, with its name and its bare temperature. A matched lamp's stack, result and share of light are the same for the sheet as for the table. An unmatched one has no gels, and the same reason in both. The rows are refused only if a lamp is out of range.
-- The sheet and the table are made from one plan, and `--out` has no part in making it. Without `--out`, `plan` saves nothing. With it, the sheet is saved before the plan is printed, but it's only tested that a failed save stops the printing.
+- A plan's sheet has a row for each lamp, in order, with its name and its bare temperature. A matched lamp's stack, result and share of light are the same for the sheet as for the table. An unmatched one has no gels, and the same reason in both.
+- The sheet and the table are made from one plan, and `--out` has no part in making it or in its exit code. Without `--out`, `plan` saves nothing. With it, the sheet is saved first, and then the plan is printed unless the save failed, but it's only tested that a failed save stops the printing.
 - The only file that the program changes is the sheet. Before each save, it checks that the file isn't the gel list. It's only tested that this check is given the list that you're using.
 
 ## What's only tested

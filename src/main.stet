@@ -105,8 +105,6 @@ fn target_in_range(wanted: Kelvin) -> InRange {
   InRange.of(wanted) else fail out_of_range("the target of {figures.kelvin(wanted)}")
 }
 
-fn lamp_out_of_range(lamp: Kelvin) -> Failure { out_of_range("the lamp of {figures.kelvin(lamp)}") }
-
 fn result_out_of_range(lamp: Kelvin, gels: [Gel]) -> Failure {
   out_of_range("{figures.kelvin(lamp)} shifted by {figures.signed(stack.total_shift(gels))} mireds")
 }
@@ -207,11 +205,7 @@ fn show_plan(
   goal = Goal { target: target_in_range(wanted), within: options.within, sheets: options.sheets }
   chosen = plan_for(list, lamps, goal)
   if options.out is some(file) {
-    rows = sheet.plan_rows(list.gels(), lamps, chosen.outcomes) catch e {
-      fail lamp_out_of_range(e.kelvin)
-    }
-
-    save_sheet(list_path, rows, file.path())
+    save_sheet(list_path, sheet.plan_rows(list.gels(), lamps, chosen.outcomes), file.path())
   }
 
   print(reports.plan_tables(list.gels(), lamps, goal, chosen))
@@ -241,7 +235,7 @@ fn read_row(list: GelList, text: Str) -> sheet.Row {
   [cells] = (csv.rows(text, ',') catch _ { fail not_a_row }) else fail not_a_row
   kelvin = read_kelvin(cells[0])
   gels = find_gels(list, cells[1..])
-  lamp = InRange.of(kelvin) else fail lamp_out_of_range(kelvin)
+  lamp = InRange.of(kelvin) else fail out_of_range("the lamp of {figures.kelvin(kelvin)}")
   sheet.Row.of(lamp, gels) else fail result_out_of_range(lamp, gels)
 }
 

@@ -490,13 +490,13 @@ const stocked_gels = """
   """
 
 // A row of a plan's sheet, from the names of the sample's gels.
-fn named_row(name: Str, lamp: InRange, stacked: [Text]) -> sheet.Row {
+fn named_row(name: Str, lamp: Kelvin, stacked: [Text]) -> sheet.Row {
   list = gel_list.parse(sample_gels, false) catch _ { panic("the sample is a gel list") }
   sheet.Row.of(lamp, stacked.map(gel => list.find(gel) else panic("not in the sample")), name)
     else panic("out of range")
 }
 
-fn unmatched_row(name: Str, lamp: InRange, outcome: plan.Outcome) -> sheet.Row {
+fn unmatched_row(name: Str, lamp: Kelvin, outcome: plan.Outcome) -> sheet.Row {
   sheet.plan_rows([], [plan.Lamp { name, kelvin: lamp }], [outcome])[0]
 }
 
@@ -638,7 +638,12 @@ test "a lamp that's out of range costs neither the plan nor its sheet" with scen
         1/8 CTO       1  roll
         1/2 CTO       1  roll
         """)
-    expect read_file_bytes("set.ppm") is some(saved) and saved.starts_with("P6\n768 900\n255\n")
+    expect read_file_bytes("set.ppm") == ppm_of([
+      named_row("sky", 25_000, ["1/2 CTO", "1/8 CTO"]),
+      unmatched_row("ember", 900, :no_match),
+      unmatched_row("3", 100, :no_match),
+      named_row("key", 3_200, ["3/4 CTB", "1/8 CTB"]),
+    ])
   })
 }
 
@@ -888,18 +893,12 @@ test "a plan is the same with a sheet, and the sheet shows what's printed" (
   })
 
   with_list(list, () => {
-    drawable = lamps.filter(lamp => 1_000 <= lamp <= 20_000)
-    if drawable.size < lamps.size {
-      refused = run_command("plan {target} {lamps.map(lamp => "{lamp}").join(" ")} -o s.ppm")
-      expect refused.exit_code == 1 and refused.stdout == "" and read_file_bytes("s.ppm") is none
-    }
-
-    command = "plan {target} key={target} {drawable.map(lamp => "{lamp}").join(" ")}"
+    command = "plan {target} key={target} {lamps.map(lamp => "{lamp}").join(" ")}"
     answer = run_command("{command} -o s.ppm")
     expect answer == run_command(command)
 
     listed = (gel_list.parse(list, false) catch _ { panic("a gel list") }).gels()
-    rows = answer.stdout.lines()[2..3 + drawable.size].map(line => {
+    rows = answer.stdout.lines()[2..3 + lamps.size].map(line => {
       cells = cells_of(line)
       (name, lamp) = (cells[0], number_in(cells[1]))
       if cells[6] == "out of stock" { return unmatched_row(name, lamp, :out_of_stock) }

@@ -1,5 +1,5 @@
 // A sheet of before-and-after swatches, with a row for each lamp.
-import shading { srgb }
+import shading { Rgb, srgb }
 import unicode/wrapping
 import ./figures
 import ./font
@@ -12,18 +12,20 @@ import ./temperature { InRange, Kelvin }
 
 pub type Row {
   name: Text,
-  before: InRange,
+  before: Kelvin,
   gels: List<Gel>,
-  after: InRange,
+  after: Kelvin,
   why_unmatched: Text? = none,
 }
   // Only the lamp's true result is drawn, and so never one that's out of range.
-  claim kelvin_through(@before, @gels) == @after
+  claim if @why_unmatched is none {
+    kelvin_through(@before, @gels) is some(corrected) and corrected == @after
+  }
   // An unmatched lamp burns as it is.
   claim if @why_unmatched is not none { @gels.is_empty() and @after == @before }
 
 // Returns none if the result is out of range.
-pub fn Row.of(lamp: InRange, take gels: List<Gel>, name: Str = "Bare lamp") -> Row? {
+pub fn Row.of(lamp: Kelvin, take gels: List<Gel>, name: Str = "Bare lamp") -> Row? {
   claim (result is none) == (kelvin_through(lamp, old gels) is none)
   claim if result is some(row) {
     row.name == name and row.before == lamp and row.gels == old gels
@@ -33,30 +35,27 @@ pub fn Row.of(lamp: InRange, take gels: List<Gel>, name: Str = "Bare lamp") -> R
   Row { name, before: lamp, gels, after }
 }
 
-pub data LampOutOfRange { kelvin: Kelvin }
+fn Row.unmatched(lamp: Kelvin, name: Str, reason: Str) -> Row {
+  Row { name, before: lamp, gels: [], after: lamp, why_unmatched: reason }
+}
 
-// A row for each lamp of a plan. A lamp that's out of range has no swatch, though it can be
-// planned.
+// A row for each lamp of a plan.
 pub fn plan_rows(gels: [Gel], lamps: [Lamp], outcomes: [Outcome]) -> List<Row> {
-  claim succeeds == every lamp in lamps { 1_000 <= lamp.kelvin <= 20_000 }
-  claim if succeeds {
-    result.size == lamps.size and every at, row in result {
-      row.name == lamps[at].name
-        and row.before == lamps[at].kelvin
-        and row == planned_row(gels, row.name, row.before, outcomes[at])
-    }
+  claim result.size == lamps.size and every at, row in result {
+    row.name == lamps[at].name
+      and row.before == lamps[at].kelvin
+      and row == planned_row(gels, row.name, row.before, outcomes[at])
   }
 
   var rows = List<Row>()
   for at, lamp in lamps {
-    before = InRange.of(lamp.kelvin) else fail LampOutOfRange { kelvin: lamp.kelvin }
-    rows.push(planned_row(gels, lamp.name, before, outcomes[at]))
+    rows.push(planned_row(gels, lamp.name, lamp.kelvin, outcomes[at]))
   }
 
   rows
 }
 
-fn planned_row(gels: [Gel], name: Str, lamp: InRange, outcome: Outcome) -> Row {
+fn planned_row(gels: [Gel], name: Str, lamp: Kelvin, outcome: Outcome) -> Row {
   claim result.name == name and result.before == lamp
   claim (result.why_unmatched is none) == (outcome is :matched(_))
   claim every target: InRange {
@@ -65,14 +64,13 @@ fn planned_row(gels: [Gel], name: Str, lamp: InRange, outcome: Outcome) -> Row {
     }
   }
 
-  bare = Row.of(lamp, [], name) else panic("a bare lamp keeps its own kelvin")
   match outcome {
     :matched(picks) => {
       Row.of(lamp, reports.stack_to_name(picks, gels), name)
         else panic("a match's result is in range")
     }
-    :out_of_stock => Row { ..bare, why_unmatched: reports.out_of_stock_label }
-    :no_match => Row { ..bare, why_unmatched: reports.no_match_label }
+    :out_of_stock => Row.unmatched(lamp, name, reports.out_of_stock_label)
+    :no_match => Row.unmatched(lamp, name, reports.no_match_label)
   }
 }
 
@@ -142,13 +140,27 @@ fn draw_row(row: Row) -> Picture {
   picture
 }
 
+// A temperature that's out of range has no color.
+fn swatch_color(kelvin: Kelvin) -> Rgb? {
+  claim (result is not none) == (1_000 <= kelvin <= 20_000)
+
+  lamp_color.of(try InRange.of(kelvin))
+}
+
 // Dimming a swatch would make orange look brown, so a bar below it shows the light that's left.
-fn draw_swatch(edit picture: Picture, left: Int, title: Str, kelvin: InRange, share: Share) {
-  color = lamp_color.of(kelvin)
-  picture.fill(Area { left, top: margin, width: swatch_width, height: swatch_height }, color)
-  picture.write(title, left + margin, 2 * margin, small_type, background)
-  kelvin_top = swatch_height - large_type * font.glyph_height
-  picture.write(figures.kelvin(kelvin), left + margin, kelvin_top, large_type, background)
+fn draw_swatch(edit picture: Picture, left: Int, title: Str, kelvin: Kelvin, share: Share) {
+  var ink = light_ink
+  if swatch_color(kelvin) is some(color) {
+    picture.fill(Area { left, top: margin, width: swatch_width, height: swatch_height }, color)
+    ink = background
+  }
+
+  picture.write(title, left + margin, 2 * margin, small_type, ink)
+
+  // Even the largest Int fits between the margins in small type.
+  label = figures.kelvin(kelvin)
+  scale = min(large_type, bar_width / (letter_pitch * label.size))
+  picture.write(label, left + margin, swatch_height - scale * font.glyph_height, scale, ink)
 
   bar = Area { left: left + margin, top: bar_top, width: bar_width, height: bar_height }
   picture.fill(bar, empty_bar)

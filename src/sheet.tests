@@ -1,5 +1,3 @@
-import shading { Rgb }
-
 const full_blue = Gel { name: "Full CTB", shift: -137, transmission: 0.34 }
 
 fn row_of(lamp: InRange, gels: [Gel]) -> Row { Row.of(lamp, gels) else panic("out of range") }
@@ -254,11 +252,49 @@ test "an unmatched lamp keeps its color, and has a full bar" {
   for x in 0..336 { expect sheet.at(400 + x, 170)[0] == 0xdd }
 }
 
-test "a plan's lamp that's out of range makes no row, even if it's matched" {
-  (kelvin, shift) = each((999, -100), (20_001, 100))
-  outcome: Outcome = each(:matched([0]), :out_of_stock, :no_match)
-  lamps = [Lamp { name: "key", kelvin: 3_200 }, Lamp { name: "odd", kelvin }]
-  expect plan_rows([Gel { ..full_blue, shift }], lamps, [:no_match, outcome]) fails LampOutOfRange {
-    ..,
+// A swatch's red, green and blue, once each.
+fn Saved.swatch_colors(self, left: Int) -> Set<List<u8>> {
+  var colors = Set<List<u8>>()
+  for y in 16..160 {
+    for x in left..left + 368 { colors.add(@at(x, y)) }
   }
+
+  colors
+}
+
+const no_color: Set<List<u8>> = Set.of([[0x1c, 0x1c, 0x1c], [0xdd, 0xdd, 0xdd]])
+
+fn lone_row(kelvin: Kelvin, gels: [Gel], outcome: Outcome) -> Saved {
+  saved(plan_rows(gels, [Lamp { name: "odd", kelvin }], [outcome]))
+}
+
+test "a matched lamp that's out of range has no color before its gels, and its result's after" {
+  (kelvin, shift, shown) = each((999, -801, "999 K"), (20_001, 150, "20,001 K"))
+  sheet = lone_row(kelvin, [Gel { ..full_blue, shift }], :matched([0]))
+  expect sheet.swatch_colors(16) == no_color and is_black_body(sheet.at(384, 80), 5_000)
+  expect sheet.labels(16, 16, 1) == ["BEFORE", shown, "ODD"]
+  expect sheet.labels(384, 16, 1) == ["AFTER", "5,000 K", "FULL CTB"]
+  for x in 0..336 { expect sheet.at(32 + x, 170)[0] == 0xdd }
+}
+
+test "an unmatched lamp's swatches have a color just when it's in range" (drawn: Lamp) {
+  for kelvin in [drawn.kelvin, each(999, 1_000, 20_000, 20_001)] {
+    sheet = lone_row(kelvin, [], :no_match)
+    for left in [16, 384] {
+      expect (sheet.swatch_colors(left) == no_color) == (kelvin < 1_000 or kelvin > 20_000)
+    }
+  }
+}
+
+test "a long temperature is written in the largest type that keeps it inside its swatch" {
+  (kelvin, shown, scale) = each(
+    (999_999_999, "999,999,999 K", 4),
+    (1_000_000_000, "1,000,000,000 K", 3),
+    (999_999_999_999, "999,999,999,999 K", 3),
+    (1_000_000_000_000, "1,000,000,000,000 K", 2),
+    (Int.max_value(), "9,223,372,036,854,775,807 K", 2),
+  )
+  sheet = lone_row(kelvin, [], :out_of_stock)
+  for left in [32, 400] { expect sheet.line(left, 144 - 7 * scale, scale) == shown }
+  expect sheet.line(400, 184, 2) == "OUT OF STOCK"
 }
