@@ -285,6 +285,27 @@ test "only plan refuses a faulty stock" with scenarios {
   })
 }
 
+fn no_stock_warning(quoted_headings: Str) -> Text {
+  "mired: ignoring {quoted_headings} in the gel list. "
+    + "Without a \"stock\" column, every gel is taken as an endless roll.\n"
+}
+
+test "plan warns of a stock that's under another heading" with scenarios {
+  with_list("name,shift,transmission,in stock\nFull CTB,-137,0.34,1\n", () => {
+    plan_of_rolls = printed("""
+      Target 5,600 K, miss at most 5, sheets at most 3.
+      Lamp     Bare   Result  Miss  Passes  Stops  Stack
+      1     3,200 K  5,682 K    -3     34%    1.6  Full CTB
+      2     3,200 K  5,682 K    -3     34%    1.6  Full CTB
+
+      Gel       Sheets  Left
+      Full CTB       2  roll
+      """)
+    expect run_command("plan 5600 3200 3200")
+      == CommandResult { ..plan_of_rolls, stderr: no_stock_warning(`"in stock"`) }
+  })
+}
+
 test "a plan that uses no gels has no second table" with scenarios {
   with_gels(() => {
     expect run_command("plan 3200 a=b=3200 5600 --within 50 --sheets 0") == partly_planned("""
