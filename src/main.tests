@@ -306,6 +306,42 @@ test "plan warns of a stock that's under another heading" with scenarios {
   })
 }
 
+// `quoted` is how a warning shows the heading, if it does.
+table Column | heading: Str      | quoted: Str? {
+  stock      | " STOCK"          | none
+  untitled   | ""                | none
+  blank      | " \u{a0}"         | none
+  stocks     | "Stocks "         | `"Stocks"`
+  russian    | "запас"           | `"запас"`
+  comma      | `"sheets, whole"` | `"sheets, whole"`
+  two_lines  | "\"on\nhand\""    | `"on\nhand"`
+}
+
+type Columns = List<Column> where it.size <= 4
+
+test "plan reads the stock, or else names every column that it could be in" (drawn: Columns)
+    with scenarios {
+  var columns = List<Column>()
+  for column in drawn {
+    if column is not :stock or not columns.has(:stock) { columns.push(column) }
+  }
+
+  has_stock = columns.has(:stock)
+  ignored = columns.filter_map(column => column.quoted).join(", ")
+  list = "{columns.map(column => "{column.heading},").join("")}Name,shift,transmission\n"
+    + "{"1,".repeat(columns.size)}CTB,-137,0.34\n"
+
+  with_list(list, () => {
+    planned = run_command("plan 5600 3200 3200")
+    expect planned.exit_code == if has_stock { 4 } else { 0 }
+    expect planned.stderr == if has_stock or ignored == "" { "" } else { no_stock_warning(ignored) }
+
+    other =
+      each("list", "through 3200 CTB", "nearest 3200 5600", "light 1lux CTB", "sheet 3200 -o s")
+    expect run_command(other).stderr == ""
+  })
+}
+
 test "a plan that uses no gels has no second table" with scenarios {
   with_gels(() => {
     expect run_command("plan 3200 a=b=3200 5600 --within 50 --sheets 0") == partly_planned("""
