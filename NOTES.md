@@ -32,6 +32,7 @@ None.
 - `nearest` leaves out stacks whose result is out of range, and refuses if that's all of them. Of equally near stacks it takes the one with the fewest sheets, and then the one that passes the most light.
 - `nearest` has no limit on sheets. A stack of thousands takes seconds, and a far thicker one may never finish.
 - Only `plan` reads the `stock` column. A cell is whole sheets from 0 up to what a 64-bit integer holds, which all the lamps share, and a blank cell or no column is an endless roll. Any other cell, or a second such column, makes `plan` refuse the list and name the line.
+- The warning of a missing `stock` column leaves out blank headings. It's given once the command and its target are accepted, before the plan is made.
 - In a plan, a stack matches a lamp if it has at most `--sheets` sheets, misses by at most `--within` mireds, has a result in range and passes some light. It may be empty. The better stack passes more light, exactly. Ties go to fewer sheets, then the smaller miss either way, then more sheets of the earliest listed gel on which they differ.
 - Going in order, a lamp is matched if the stock can match it together with the matched lamps before it, even if they must take dimmer stacks. Of the plans that match those lamps, `plan` takes the one with the best stack for the first, then for the second, and so on.
 - An unmatched lamp is `out of stock` if endless stock would match it, and otherwise has `no match`.

@@ -5,7 +5,12 @@ import ./stack { Fraction, Gel, Shift, Transmission }
 import ./stock { Sheets, Stock }
 
 // The gels in the order of their file, by the keys of their names.
-pub type GelList { by_name: Map<Text, Gel>, pub readonly stock: Stock }
+pub type GelList {
+  by_name: Map<Text, Gel>,
+  pub readonly stock: Stock,
+  // If there's no stock column, the headings of the ignored ones, since it may be among them.
+  pub readonly unread_headings: List<Text>,
+}
 
 pub data BadList { line: Int, reason: Text }
 
@@ -25,6 +30,12 @@ fn read_rows(text: Str, reads_stock: Bool) -> GelList {
   if not next_filled_row(edit reader) { fail missing_headings(1) }
 
   columns = read_headings(reader.row, reader.line, reads_stock)
+  unread_headings: List<Text> = if reads_stock and columns.stock is none {
+    other_headings(reader.row, columns)
+  } else {
+    []
+  }
+
   while next_filled_row(edit reader) {
     gel = read_gel(reader.row, columns, reader.line)
     key = unicode.name_key(gel.name)
@@ -36,7 +47,7 @@ fn read_rows(text: Str, reads_stock: Bool) -> GelList {
     stock.push(read_stock(reader.row, columns, reader.line))
   }
 
-  GelList { by_name, stock }
+  GelList { by_name, stock, unread_headings }
 }
 
 // A spreadsheet saves an empty row as commas.
@@ -70,6 +81,18 @@ fn find_column(headings: [Text], wanted: Str, line: Int) -> Int? {
   }
 
   at
+}
+
+// Leaves out the blank ones.
+fn other_headings(row: [Text], columns: Columns) -> List<Text> {
+  var others = List<Text>()
+  for at, cell in row {
+    heading = unicode.trim(cell)
+    is_read = [columns.name, columns.shift, columns.transmission].has(at)
+    if not is_read and not heading.is_empty() { others.push(heading) }
+  }
+
+  others
 }
 
 fn read_gel(row: [Text], columns: Columns, line: Int) -> Gel {

@@ -117,6 +117,8 @@ fn print(text: Str) {
   }
 }
 
+fn warn(message: Str) { Log.line("mired: {system.unquoted_line(message)}") }
+
 fn show_correction(list: GelList, lamp: Kelvin, names: [Text]) {
   gels = find_gels(list, names)
   corrected = stack.kelvin_through(lamp, gels) else fail result_out_of_range(lamp, gels)
@@ -168,6 +170,16 @@ fn plan_for(list: GelList, lamps: [plan.Lamp], goal: Goal) -> plan.Plan {
   plan.make(list.gels(), list.stock, lamps.map(lamp => lamp.kelvin), goal)
 }
 
+fn warn_of_unread_stock(list: GelList) {
+  if list.unread_headings.is_empty() { return }
+
+  quoted = list.unread_headings.map(heading => "\"{heading}\"").join(", ")
+  warn(
+    "ignoring {quoted} in the gel list. "
+      + "Without a \"stock\" column, every gel is taken as an endless roll."
+  )
+}
+
 // Returns the exit code.
 fn show_plan(
   list_path: Path,
@@ -203,6 +215,7 @@ fn show_plan(
   }
 
   goal = Goal { target: target_in_range(wanted), within: options.within, sheets: options.sheets }
+  warn_of_unread_stock(list)
   chosen = plan_for(list, lamps, goal)
   if options.out is some(file) {
     save_sheet(list_path, sheet.plan_rows(list.gels(), lamps, chosen.outcomes), file.path())

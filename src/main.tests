@@ -314,7 +314,7 @@ table Column | heading: Str      | quoted: Str? {
   stocks     | "Stocks "         | `"Stocks"`
   russian    | "запас"           | `"запас"`
   comma      | `"sheets, whole"` | `"sheets, whole"`
-  two_lines  | "\"on\nhand\""    | `"on\nhand"`
+  two_lines  | "\"on\nhand\""    | `"on\x0ahand"`
 }
 
 type Columns = List<Column> where it.size <= 4
