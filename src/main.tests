@@ -388,6 +388,20 @@ test "a lamp is never taken for an option, nor a mistyped option for a lamp" wit
   })
 }
 
+fn refused_as_watts(typed: Str) -> CommandResult {
+  failed(
+    2,
+    "\"{typed}\" is below 100 K. A lamp is given by its color temperature in kelvin, not by its watts.",
+  )
+}
+
+test "a lamp's watts aren't taken as kelvin, and nor is a guess at an option" with scenarios {
+  with_list(sample_gels, () => {
+    expect run_command("plan 5600 3200 -w=3") == refused_as_watts("-w=3")
+    expect run_command("nearest 2K 5600") == refused_as_watts("2K")
+  })
+}
+
 test "light counts what the gels take away" with scenarios {
   with_gels(() => {
     expect run_command("light 5000lm ND 'Full CTB' ND --distance 10ft --beam 120") == printed("""
