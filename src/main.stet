@@ -11,7 +11,7 @@ import ./plan
 import ./reports
 import ./sheet
 import ./stack { Gel }
-import ./temperature { InRange, Kelvin }
+import ./temperature { InRange, Kelvin, LampKelvin }
 
 // Works out what color-correction gels do to a lamp.
 data Options {
@@ -119,13 +119,13 @@ fn print(text: Str) {
 
 fn warn(message: Str) { Log.line("mired: {system.unquoted_line(message)}") }
 
-fn show_correction(list: GelList, lamp: Kelvin, names: [Text]) {
+fn show_correction(list: GelList, lamp: LampKelvin, names: [Text]) {
   gels = find_gels(list, names)
   corrected = stack.kelvin_through(lamp, gels) else fail result_out_of_range(lamp, gels)
   print(reports.correction(lamp, gels, corrected))
 }
 
-fn show_nearest(list: GelList, lamp: Kelvin, wanted: Kelvin) {
+fn show_nearest(list: GelList, lamp: LampKelvin, wanted: Kelvin) {
   claim if succeeds {
     InRange.of(wanted) is some(target)
       and reports.match_table(list.gels(), lamp, target) is some(answer)

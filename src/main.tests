@@ -402,6 +402,38 @@ test "a lamp's watts aren't taken as kelvin, and nor is a guess at an option" wi
   })
 }
 
+// Lamps on both sides of the limit.
+type NearLimit = Int where -1 <= it <= 120
+
+test "every command refuses a lamp just when it's below 100 K, whatever its gels" (drawn: NearLimit)
+    with scenarios {
+  (kelvin, unit) = each((drawn, ""), (drawn, "K"), (99, "k"), (100, ""))
+  lamp = "{kelvin}{unit}"
+
+  // This gel brings the lamp to 5,000 K.
+  shift = 200 - nearest_reciprocal(max(kelvin, 1))
+  with_list("name,shift,transmission\nFix,{shift},0.5\n", () => {
+    commands: [(Text, Text, u8)] = [
+      ("through {lamp} Fix", lamp, 0),
+      ("nearest {lamp} 5000", lamp, 0),
+      ("plan 5000 5000 {lamp}", lamp, 0),
+      ("plan 999 key={lamp} -o s.ppm", "key={lamp}", 1),
+      ("sheet -o s.ppm -- 3200 {lamp},Fix", "{lamp},Fix", 1),
+      ("sheet -o s.ppm -- 25000 {lamp}", lamp, 1),
+    ]
+    for (command, typed, usual_exit_code) in commands {
+      answer = run_command(command)
+      if kelvin < 100 {
+        expect answer == refused_as_watts(typed)
+      } else {
+        expect answer.exit_code == usual_exit_code
+      }
+    }
+
+    expect read_file_bytes("s.ppm") is none
+  })
+}
+
 test "light counts what the gels take away" with scenarios {
   with_gels(() => {
     expect run_command("light 5000lm ND 'Full CTB' ND --distance 10ft --beam 120") == printed("""

@@ -7,9 +7,9 @@ import ./stock { Picks, Stock, after_cutting, can_cut, is_enough_for, is_part_of
 import ./supply {
   Choices, can_supply, falls_short, leaves_short, sheets_used, supplies, supplies_beside,
 }
-import ./temperature { Kelvin }
+import ./temperature { Kelvin, LampKelvin }
 
-pub data Lamp { name: Text, kelvin: Kelvin }
+pub data Lamp { name: Text, kelvin: LampKelvin }
 
 pub type Outcome = matched(Picks) | out_of_stock | no_match
 

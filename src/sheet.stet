@@ -8,11 +8,11 @@ import ./picture { Area, Picture, letter_pitch, ppm_header }
 import ./plan { Lamp, Outcome }
 import ./reports
 import ./stack { Gel, Share, kelvin_through, share_passed, total_shift }
-import ./temperature { InRange, Kelvin }
+import ./temperature { InRange, Kelvin, LampKelvin }
 
 pub type Row {
   name: Text,
-  before: Kelvin,
+  before: LampKelvin,
   gels: List<Gel>,
   after: Kelvin,
   why_unmatched: Text? = none,
@@ -25,7 +25,7 @@ pub type Row {
   claim if @why_unmatched is not none { @gels.is_empty() and @after == @before }
 
 // Returns none if the result is out of range.
-pub fn Row.of(lamp: Kelvin, take gels: List<Gel>, name: Str = "Bare lamp") -> Row? {
+pub fn Row.of(lamp: LampKelvin, take gels: List<Gel>, name: Str = "Bare lamp") -> Row? {
   claim (result is none) == (kelvin_through(lamp, old gels) is none)
   claim if result is some(row) {
     row.name == name and row.before == lamp and row.gels == old gels
@@ -35,7 +35,7 @@ pub fn Row.of(lamp: Kelvin, take gels: List<Gel>, name: Str = "Bare lamp") -> Ro
   Row { name, before: lamp, gels, after }
 }
 
-fn Row.unmatched(lamp: Kelvin, name: Str, reason: Str) -> Row {
+fn Row.unmatched(lamp: LampKelvin, name: Str, reason: Str) -> Row {
   Row { name, before: lamp, gels: [], after: lamp, why_unmatched: reason }
 }
 
@@ -55,7 +55,7 @@ pub fn plan_rows(gels: [Gel], lamps: [Lamp], outcomes: [Outcome]) -> List<Row> {
   rows
 }
 
-fn planned_row(gels: [Gel], name: Str, lamp: Kelvin, outcome: Outcome) -> Row {
+fn planned_row(gels: [Gel], name: Str, lamp: LampKelvin, outcome: Outcome) -> Row {
   claim result.name == name and result.before == lamp
   claim (result.why_unmatched is none) == (outcome is :matched(_))
   claim every target: InRange {

@@ -2,6 +2,11 @@
 
 pub type Kelvin = Int where it >= 1
 
+pub const lowest_lamp_kelvin = 100
+
+// Anything lower is a typing mistake, such as 2K for a lamp of 2,000 watts.
+pub type LampKelvin = Int where it >= lowest_lamp_kelvin
+
 pub const lowest_kelvin = 1_000
 pub const highest_kelvin = 20_000
 
