@@ -20,14 +20,14 @@ None.
 ## Other rules
 - Halves round up, so 3,200 K, which is 312.5 mireds, is 313. Mireds go back to kelvin in the same way.
 - Through gels that shift it by 0, a lamp keeps its own kelvin. By way of whole mireds, 3,200 K would come back as 3,195 K.
-- The range of 1,000 to 20,000 K applies to results, targets and the lamps of `sheet`. Any other lamp may be outside it, so a 25,000 K sky can be corrected into range.
+- The range of 1,000 to 20,000 K applies to results, targets and the lamps of `sheet`. Any other lamp from 100 K up may be outside it, so a 25,000 K sky can be corrected into range.
 - Nearness is measured in whole mireds, so a lamp that's within one of the target may get a stack that looks worse: from 16,100 K (62) to 16,000 K (63), the nearest is four sheets that give 15,873 K (63).
 - A stack may use a gel more than once. Its name puts no quotes around a gel's, so one sheet of a gel named "2 x CTB" reads like two of "CTB".
 - The gel list has to give each gel's name, shift and transmission. A transmission of exactly 0 or 1 is allowed.
 - Gel names and the list's headings match in any case. Two gels can't share a name. The columns may be in any order, and other columns and empty rows are ignored.
 - One faulty line refuses the whole gel list. Each gel's row has to have as many cells as the headings. A shift has to be within a million mireds of 0, which is the whole scale down to 1 K, and a transmission may have up to 18 decimals.
 - A gel's name may start with a dash. If it could be an option, as `-green` could be `-g reen`, it's refused unless it follows `--`. So `through` and `light` need a space in `-d 3m` and the like.
-- A temperature is whole kelvin above 0, and may end in K.
+- A temperature is whole kelvin above 0, and may end in K. A lamp that's any number below 100, even 0 or `2.5K`, is refused as watts with exit 2, ahead of anything that's out of range. The message quotes the whole argument. A target from 1 to 99 K is just out of range.
 - Only a stack's final result has to be in range, and not the steps on the way.
 - `nearest` leaves out stacks whose result is out of range, and refuses if that's all of them. Of equally near stacks it takes the one with the fewest sheets, and then the one that passes the most light.
 - `nearest` has no limit on sheets. A stack of thousands takes seconds, and a far thicker one may never finish.

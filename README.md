@@ -14,6 +14,8 @@ Gels come from `gels.csv` in the current folder, or from `--gels FILE`. The one 
 For `plan`, you may add a `stock` column with the whole sheets that you have. A blank cell, or no column, is an endless roll. No other heading will do, so if the list has no `stock` but has columns that `plan` ignores, it names them in a warning on standard error.
 
 ## Commands
+A lamp is given by its color temperature in whole kelvin, not by its watts. One below 100 K, such as `2K`, is refused as a typing mistake.
+
 What does a lamp become through these gels?
 
     $ mired through 3200 "Full CTB" "1/8 CTO"
@@ -87,7 +89,7 @@ The proofs are about the calculations. They start from the gels, stock and numbe
 - The only file that the program changes is the sheet. Before each save, it checks that the file isn't the gel list. It's only tested that this check is given the list that you're using.
 
 ## What's only tested
-- Reading the gel list, its stock and the command line, and giving each calculation what was read. So is the warning of a missing `stock` column.
+- Reading the gel list, its stock and the command line, and giving each calculation what was read. So are the refusal of a lamp below 100 K and the warning of a missing `stock` column.
 - That a command answers whenever its calculation has a result, and that `through`, `light` and `plan` print what was calculated.
 - That `plan` always finds its plan, which is compared with trying every plan on generated lists. Its stops, its exit code and its table of sheets are only tested too.
 - That each line of a printed plan shows its own lamp's stack, or the right words for why it has none.

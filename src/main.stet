@@ -95,6 +95,21 @@ fn read_kelvin(text: Str) -> Kelvin {
     else fail bad_input("\"{text}\" isn't a temperature in whole kelvin, such as 3200")
 }
 
+// `text` is the lamp's temperature, and `typed` is the whole argument that it's in.
+fn refuse_watts(text: Str, typed: Str) {
+  if temperature.is_below_any_lamp(text) {
+    fail bad_input(
+      "\"{typed}\" is below {figures.kelvin(temperature.lowest_lamp_kelvin)}. "
+        + "A lamp is given by its color temperature in kelvin, not by its watts."
+    )
+  }
+}
+
+fn read_lamp(text: Str, typed: Str) -> LampKelvin {
+  refuse_watts(text, typed)
+  LampKelvin.of(read_kelvin(text)) else panic("a lower lamp was just refused")
+}
+
 fn out_of_range(subject: Str) -> Failure {
   lowest = figures.kelvin(temperature.lowest_kelvin)
   highest = figures.kelvin(temperature.highest_kelvin)
@@ -149,13 +164,13 @@ fn read_lamps(texts: [Text]) -> List<plan.Lamp> {
     }
 
     if name.is_empty() { fail bad_input("\"{text}\" has no name before its =") }
-    lamps.push(plan.Lamp { name, kelvin: read_kelvin(kelvin) })
+    lamps.push(plan.Lamp { name, kelvin: read_lamp(kelvin, text) })
   }
 
   lamps
 }
 
-// cli.AnyText takes --sheet=2 as an operand, which would be a lamp of 2 K.
+// cli.AnyText takes --target=3200 as an operand, which would be a lamp of 3,200 K.
 fn is_mistyped_option(operand: Str) -> Bool {
   operand.starts_with("--")
     and Env.args().first_where(arg => arg == operand or arg == "--") is some(first)
@@ -243,10 +258,24 @@ fn show_light(output: Str, throw: light.Throw?, gels: [Gel]) {
 }
 
 // A row is one line of CSV, so that a name with a comma can be quoted as it is in the gel list.
+fn cells_of_row(text: Str) -> List<Text>? {
+  [cells] = (csv.rows(text, ',') catch _ { return none }) else return none
+  cells
+}
+
+fn read_rows(list: GelList, texts: [Text]) -> List<sheet.Row> {
+  // Watts are reported as a mistake even after a row that's out of range.
+  for text in texts {
+    if cells_of_row(text) is some(cells) { refuse_watts(cells[0], text) }
+  }
+
+  texts.map(text => read_row(list, text))
+}
+
 fn read_row(list: GelList, text: Str) -> sheet.Row {
-  not_a_row = bad_input("\"{text}\" isn't a lamp and its gels, such as \"3200,Full CTB\"")
-  [cells] = (csv.rows(text, ',') catch _ { fail not_a_row }) else fail not_a_row
-  kelvin = read_kelvin(cells[0])
+  cells = cells_of_row(text)
+    else fail bad_input("\"{text}\" isn't a lamp and its gels, such as \"3200,Full CTB\"")
+  kelvin = read_lamp(cells[0], text)
   gels = find_gels(list, cells[1..])
   lamp = InRange.of(kelvin) else fail out_of_range("the lamp of {figures.kelvin(kelvin)}")
   sheet.Row.of(lamp, gels) else fail result_out_of_range(lamp, gels)
@@ -274,10 +303,10 @@ fn run(options: Options) -> u8 {
   match options.command {
     :list => print(reports.gel_table(read_gel_list(list_path).gels()))
     :through(lamp, names) => {
-      show_correction(read_gel_list(list_path), read_kelvin(lamp), texts_of(names))
+      show_correction(read_gel_list(list_path), read_lamp(lamp, lamp), texts_of(names))
     }
     :nearest(lamp, target) => {
-      show_nearest(read_gel_list(list_path), read_kelvin(lamp), read_kelvin(target))
+      show_nearest(read_gel_list(list_path), read_lamp(lamp, lamp), read_kelvin(target))
     }
     :plan(target, lamps, planning) => {
       list = read_gel_list(list_path, reads_stock: true)
@@ -295,7 +324,7 @@ fn run(options: Options) -> u8 {
     }
     :sheet(rows, saving) => {
       list = read_gel_list(list_path)
-      save_sheet(list_path, rows.map(text => read_row(list, text)), saving.out.path())
+      save_sheet(list_path, read_rows(list, rows), saving.out.path())
     }
   }
 

@@ -75,8 +75,9 @@ test "through refuses a result that's out of range" with scenarios {
 test "through reports an unknown gel or a bad temperature" with scenarios {
   with_gels(() => {
     expect run_command("through 3200 Full CTB") == failed(2, `"Full" isn't in the gel list`)
-    expect run_command("through 0 ND")
-      == failed(2, `"0" isn't a temperature in whole kelvin, such as 3200`)
+    expect run_command("through 0 ND") == refused_as_watts("0")
+    expect run_command("through 3200.5 ND")
+      == failed(2, `"3200.5" isn't a temperature in whole kelvin, such as 3200`)
   })
 }
 
@@ -399,6 +400,12 @@ test "a lamp's watts aren't taken as kelvin, and nor is a guess at an option" wi
   with_list(sample_gels, () => {
     expect run_command("plan 5600 3200 -w=3") == refused_as_watts("-w=3")
     expect run_command("nearest 2K 5600") == refused_as_watts("2K")
+    expect run_command("through 2.5K") == refused_as_watts("2.5K")
+
+    // A target isn't a lamp.
+    for command in ["nearest 5600 2K", "plan 2K 5600"] {
+      expect run_command(command) == failed(1, "the target of 2 K is outside 1,000 K to 20,000 K")
+    }
   })
 }
 

@@ -13,9 +13,14 @@ pub const highest_kelvin = 20_000
 // A temperature that may be given as a result, or drawn.
 pub type InRange = Int where lowest_kelvin <= it <= highest_kelvin
 
+fn without_unit(text: Str) -> Text { text.lower_ascii().trim_suffix("k").trim() }
+
 // Reads "3200" or "3200K".
-pub fn read_kelvin(text: Str) -> Kelvin? {
-  Kelvin.of(try text.lower_ascii().trim_suffix("k").trim().to_int())
+pub fn read_kelvin(text: Str) -> Kelvin? { Kelvin.of(try without_unit(text).to_int()) }
+
+// The number needn't be whole, since a lamp of 2,500 watts is called a 2.5K.
+pub fn is_below_any_lamp(text: Str) -> Bool {
+  without_unit(text).to_float() is some(number) and number < F64(lowest_lamp_kelvin)
 }
 
 // A million divided by n, to the nearest whole number. It converts in both directions.
