@@ -757,6 +757,35 @@ test "a lamp that's out of range costs neither the plan nor its sheet" with scen
   })
 }
 
+fn lost_name_warning(subject: Str) -> Text {
+  "mired: the sheet has ? for characters that it can't draw in {subject}\n"
+}
+
+test "lamps whose names can't be drawn are numbered, and listed" with scenarios {
+  with_list(sample_gels, () => {
+    answer = run_command("plan 5600 Nia’s=4300 ключ=3200 фонъ=3200 --out set.ppm")
+    expect answer.stderr
+      == lost_name_warning(`lamp 2, "ключ"`) + lost_name_warning(`lamp 3, "фонъ"`)
+    expect CommandResult { ..answer, stderr: "" } == printed("""
+      Target 5,600 K, miss at most 5, sheets at most 3.
+      Lamp      Bare   Result  Miss  Passes  Stops  Stack
+      Nia’s  4,300 K  5,556 K    +1  55.89%    0.8  1/4 CTB, 1/8 CTB
+      ключ   3,200 K  5,464 K    +4  36.45%    1.5  3/4 CTB, 1/8 CTB
+      фонъ   3,200 K  5,464 K    +4  36.45%    1.5  3/4 CTB, 1/8 CTB
+
+      Gel      Sheets  Left
+      3/4 CTB       2  roll
+      1/4 CTB       1  roll
+      1/8 CTB       3  roll
+      """)
+    expect read_file_bytes("set.ppm") == ppm_of([
+      named_row("Nia's", 4_300, ["1/4 CTB", "1/8 CTB"]),
+      named_row("2: ????", 3_200, ["3/4 CTB", "1/8 CTB"]),
+      named_row("3: ????", 3_200, ["3/4 CTB", "1/8 CTB"]),
+    ])
+  })
+}
+
 test "a plan's sheet isn't saved over the gel list" with scenarios {
   with_gels(() => {
     expect run_command("plan 5600 3200 -o ./gels.csv")
