@@ -786,6 +786,70 @@ test "lamps whose names can't be drawn are numbered, and listed" with scenarios 
   })
 }
 
+// A part of a name, and the plain text that has to be drawn for it.
+table Piece    | typed: Str    | drawn: Str | is_lost: Bool {
+  word         | "Key"         | "KEY"      | false
+  question     | "?"           | "?"        | false
+  accents      | "ée\u{301}"   | "EE"       | false
+  fraction     | "x½x"         | "X1/2X"    | false
+  apostrophes  | "‘’‚‛ʼ"       | "'''''"    | false
+  quotes       | "“”„\u{201f}" | `""""`     | false
+  dashes       | "–—"          | "--"       | false
+  russian      | "фон"         | "???"      | true
+  danish       | "ø"           | "?"        | true
+  sign         | "*"           | "?"        | true
+  lone_accent  | "´"           | "?"        | true
+  korean_vowel | "ㅏ"          | "?"        | true
+}
+
+type Name = List<Piece> where 1 <= it.size <= 3
+
+fn typed(name: Name) -> Text { name.map(piece => piece.typed).join("") }
+
+fn as_drawn(name: Name) -> Text { name.map(piece => piece.drawn).join("") }
+
+fn is_lost(name: Name) -> Bool { name.any(piece => piece.is_lost) }
+
+test "each name on a sheet is drawn in full, or else listed, with its number if it's a lamp's" (
+  lamps: [Name; 3],
+  gel_name: Name,
+) with scenarios {
+  gel = Gel { name: as_drawn(gel_name), shift: -137, transmission: 0.34 }
+  gel_warning = if is_lost(gel_name) {
+    lost_name_warning("the gel \"{typed(gel_name)}\"")
+  } else {
+    ""
+  }
+
+  var rows = List<sheet.Row>(), lamp_warnings = ""
+  for at, name in lamps {
+    number = if is_lost(name) { "{at + 1}: " } else { "" }
+    rows.push(sheet.Row.of(3_200, [gel], number + as_drawn(name)) else panic("out of range"))
+    if is_lost(name) {
+      lamp_warnings += lost_name_warning("lamp {at + 1}, \"{typed(name)}\"")
+    }
+  }
+
+  with_list("name,shift,transmission\n{typed(gel_name)},-137,0.34\nне нужен,0,0.5\n", () => {
+    command = "plan 5600 {lamps.map(name => "'{typed(name)}=3200'").join(" ")}"
+    plain = run_command(command)
+    expect plain.exit_code == 0 and plain.stderr == ""
+    expect run_command("{command} -o s.ppm")
+      == CommandResult { ..plain, stderr: lamp_warnings + gel_warning }
+    expect read_file_bytes("s.ppm") == ppm_of(rows)
+
+    row = "'2000,{typed(gel_name)},{typed(gel_name)}'"
+    expect run_command("sheet {row} {row} -o s.ppm") == CommandResult { stderr: gel_warning }
+    expect read_file_bytes("s.ppm") == ppm_of(List.filled(2, row_of(2_000, [gel, gel])))
+
+    // Nothing is listed for a sheet that wasn't saved.
+    for unsaved in [command, "sheet {row}"] {
+      expect run_command("{unsaved} -o missing/s.ppm")
+        == failed(3, `can't save the sheet: "missing/s.ppm": no such file or folder`)
+    }
+  })
+}
+
 test "a plan's sheet isn't saved over the gel list" with scenarios {
   with_gels(() => {
     expect run_command("plan 5600 3200 -o ./gels.csv")
