@@ -47,4 +47,5 @@ None.
 - A swatch with no color has its title and kelvin on the sheet's background, in the captions' ink, and its bar as usual. From a billion kelvin up, the type is smaller, so that it stays inside the swatch.
 - An unmatched lamp's After swatch is the same as its Before swatch, with a full bar, and its caption is just `out of stock` or `no match`.
 - `plan --out` saves the sheet before it prints the plan, even if it then exits 4. If the sheet can't be saved, it prints no plan and exits 3. If only the printing fails, the sheet stays. A run that exits 1 or 2 saves nothing.
-- A sheet's white is daylight of about 6,500 K. Its labels are in capitals without accents, with ? for a character that the font lacks. A fraction is set apart from a number beside it, so 1½ is drawn as 1 1/2.
+- A sheet's white is daylight of about 6,500 K. A fraction is set apart from a number beside it, so 1½ is drawn as 1 1/2.
+- A name hasn't lost characters if it only loses case, accents or invisible characters, or has a ? of its own. Each name that has gets a line on standard error: first the lamps, and then each gel once. A gel's name gets no number on the sheet.

@@ -69,6 +69,8 @@ To show the crew a plan, give `plan` an `--out` (or `-o`) too. It prints the pla
 
     $ mired plan 5600 key=3200 fill=4300 --out tmp/set.ppm
 
+A sheet can draw A to Z, 0 to 9, spaces and `. , + - / % ( ) # & ' " : _ ! ?`. Letters are drawn as capitals without their accents, `½` as `1/2`, curly quotes and apostrophes as straight ones, and en and em dashes as hyphens. Invisible characters are left out, and any other, such as `ø` or `ф`, is drawn as `?`. If that happens to a lamp's name, its caption begins with its position, as in `2: ????`. Once the sheet is saved, the lamps and gels on it whose names lost characters are listed on standard error.
+
 The exit code is 1 if a temperature is refused for being outside 1,000 to 20,000 K, 2 for a mistake in the command or the gel list, 3 if the output or the sheet couldn't be written, and 4 if a plan was printed but leaves a lamp unmatched. NOTES.md has the smaller rules.
 
 ## What's proved
@@ -97,5 +99,5 @@ The proofs are about the calculations. They start from the gels, stock and numbe
 - Writing numbers and the names of stacks as text, and putting them in their tables. The output of `through`, `nearest`, `light` and `plan` is read back and checked on generated gel lists.
 - The conversions between lumens, lux and foot-candles of the bare lamp, which are done in floats.
 - The swatches' red, green and blue, which are within 1 in 255 of Planck's law at 14 temperatures from 1,000 to 20,000 K.
-- The drawing of a sheet. Its colors, titles, temperatures, names, stacks, percentages and bars are read back from its pixels. A plan's saved sheet is compared with its printed table on generated gel lists.
+- The drawing of a sheet. Its colors, titles, temperatures, names, stacks, percentages and bars are read back from its pixels. The spelling of names, and the list of those that lost characters, are checked on generated names. A plan's saved sheet is compared with its printed table on generated gel lists.
 - That the sheet is saved in the file that you name, whole or not at all, and that a failed save is reported.

@@ -48,10 +48,26 @@ fn spell_letter(letter: Char) -> Text {
   var spelled = ""
   for plain in unicode.upper(unicode.nfkd("{letter}")).replace("\u{2044}", "/").chars {
     if unicode.char_width(plain) == 0 { continue }
-    spelled.push_char(if glyphs.has(plain) { plain } else { '?' })
+    shown = straightened(plain)
+    spelled.push_char(if glyphs.has(shown) { shown } else { '?' })
   }
 
-  spelled
+  // Some visible characters, such as ´, are made of nothing but the marks that were left out.
+  if spelled.is_blank() and unicode.char_width(letter) > 0 { "?" } else { spelled }
+}
+
+fn straightened(letter: Char) -> Char {
+  match letter {
+    '‘' | '’' | '‚' | '‛' | 'ʼ' => '\''
+    '“' | '”' | '„' | '\u{201f}' => '"'
+    '–' | '—' => '-'
+    else => letter
+  }
+}
+
+// Whether the spelling has a ? that the text doesn't.
+pub fn loses_characters(text: Str) -> Bool {
+  spell(text).count("?") > unicode.nfkd(text).count("?")
 }
 
 // Whether both are ordinary digits, or both are raised ones, or both are lowered ones.
@@ -71,6 +87,13 @@ test "every glyph has the font's size, and its own shape" {
 
 test "a name is spelled with the letters that the font has" {
   expect spell("½ Bleu pâle 青") == "1/2 BLEU PALE ?"
+}
+
+test "no visible character vanishes" {
+  for code in 0..=0x1ffff {
+    letter = Char.of(u32(code)) else continue
+    if unicode.char_width(letter) > 0 { expect spell("{letter}").is_blank() == letter.is_space() }
+  }
 }
 
 test "any text can be drawn" (text: Text) { expect glyphs_of(text).size == spell(text).size }

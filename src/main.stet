@@ -295,6 +295,10 @@ fn save_sheet(list_path: Path, rows: [sheet.Row], out: Path) {
   } catch io.Error(e) {
     fail Failure { problem: :output_lost, message: "can't save the sheet: {e}" }
   }
+
+  for name in sheet.lost_names(rows) {
+    warn("the sheet has ? for characters that it can't draw in {name}")
+  }
 }
 
 // Returns the exit code.

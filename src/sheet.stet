@@ -104,8 +104,25 @@ const light_ink = srgb(0xdddddd)
 
 // Passes the PPM file to `add` a row at a time, so that a long sheet needs little memory.
 pub fn write_ppm<E>(rows: [Row], add: fn([u8]) fails E) {
-  add(ppm_header(width, rows.sum(row_height)))
-  for row in rows { add(draw_row(row).bytes) }
+  numbered = List.filled_by(rows.size, at => rows[at].numbered(at + 1))
+  add(ppm_header(width, numbered.sum(row_height)))
+  for row in numbered { add(draw_row(row).bytes) }
+}
+
+// Names that lose characters may look alike, so those get their position in front.
+fn Row.numbered(self, position: Int) -> Row {
+  if font.loses_characters(@name) { Row { ..self, name: "{position}: {@name}" } } else { self }
+}
+
+// Describes each lamp whose name loses characters on this sheet, and then each such gel.
+pub fn lost_names(rows: [Row]) -> List<Text> {
+  var lamps = List<Text>(), gels = Set<Text>()
+  for at, row in rows {
+    if font.loses_characters(row.name) { lamps.push("lamp {at + 1}, \"{row.name}\"") }
+    for gel in row.gels { gels.add(gel.name) }
+  }
+
+  lamps + gels.filter(name => font.loses_characters(name)).map(name => "the gel \"{name}\"")
 }
 
 // The lines below the "after" swatch.
