@@ -58,11 +58,36 @@ plan_quickly() {
   fi
 }
 
-# Also takes the exit code, and reads the plan that should be printed.
+# Prints stocks that each differ from this one by a sheet in some places. The numbers come from a
+# generator of its own, so that every awk draws the same ones.
+stocks_near() {
+  awk -v stock="$1" -v changes="$2" -v count="$3" '
+    function below(n) { seed = seed * 16807 % 2147483647; return seed % n }
+    BEGIN {
+      seed = 20270107
+      while (count-- > 0) {
+        gels = split(stock, sheets, " ")
+        for (i = 0; i < changes; i++) {
+          at = 1 + below(gels)
+          sheets[at] += sheets[at] == 0 || below(2) ? 1 : -1
+        }
+        for (at = 1; at <= gels; at++) printf "%s%s", sheets[at], at < gels ? " " : "\n"
+      }
+    }'
+}
+
+# A plan is only hard if the stock is nearly enough, so most of the drawn stocks are near such a one.
+plan_other_stocks() {
+  { stocks_near "$1" 2 25; stocks_near "$1" 6 25; stocks_near "$1" 40 10; } > stocks
+  while read -r stock; do plan_quickly "$stock" "$2"; done < stocks
+}
+
+# Also takes the exit code, and reads the plan that should be printed. Then it tries other stocks.
 expect_plan() {
   plan_quickly "$1" "$2"
   diff - out
   [ "$code" = "$3" ]
+  plan_other_stocks "$1" "$2"
 }
 
 expect_plan '1 1 2 2 1 1 1 2 1 2 1 2 1 2 1 1 2 1 1 1 2 1 2 2 2 1 1 1 1 2 1 1 1 1 1 2 2 2 2' \
