@@ -2,11 +2,10 @@
 part proofs/plan
 
 import ./matching { Goal, are_best_stacks, beats, is_match }
+import ./portions { Choices }
 import ./stack { Gel }
-import ./stock { Picks, Stock, after_cutting, can_cut, is_enough_for, is_part_of }
-import ./supply {
-  Choices, can_supply, falls_short, leaves_short, sheets_used, supplies, supplies_beside,
-}
+import ./stock { Picks, Stock, after_cutting, is_enough_for, is_part_of }
+import ./supply { can_supply, falls_short, leaves_short, sheets_used, supplies, supplies_beside }
 import ./temperature { Kelvin, LampKelvin }
 
 pub data Lamp { name: Text, kelvin: LampKelvin }
@@ -121,7 +120,8 @@ pub fn make(gels: [Gel], stock: Stock, lamps: [Kelvin], goal: Goal) -> Plan {
   }
 
   choices = lamps.map(lamp => matching.best_stacks(gels, lamp, goal))
-  matched = lamps_to_match(choices, stock)
+  shifts = gels.map(gel => Int(gel.shift))
+  matched = lamps_to_match(choices, stock, shifts)
 
   var outcomes = List<Outcome>(), left = stock
   for lamp, stacks in choices {
@@ -137,7 +137,7 @@ pub fn make(gels: [Gel], stock: Stock, lamps: [Kelvin], goal: Goal) -> Plan {
     }
 
     if matched.has(lamp) {
-      picks = best_affordable(choices, lamp, matched.filter(later => later > lamp), left)
+      picks = best_affordable(choices, lamp, matched.filter(later => later > lamp), left, shifts)
       proof first_affordable_is_unbeaten(
         picks, outcomes, left, choices, matched, gels, stock, lamps, goal,
       )
@@ -159,30 +159,41 @@ pub fn make(gels: [Gel], stock: Stock, lamps: [Kelvin], goal: Goal) -> Plan {
 }
 
 // Each lamp that the stock can supply together with those that were taken before it.
-fn lamps_to_match(choices: Choices, stock: Stock) -> List<Int> {
+fn lamps_to_match(choices: Choices, stock: Stock, shifts: [Int]) -> List<Int> {
   claim rises_within(result, 0, choices.size)
   claim every lamp in 0..choices.size { is_taken_or_short(lamp, result, choices, stock) }
 
   var matched = List<Int>()
   for lamp in 0..choices.size {
-    if can_supply(choices, copy matched + [lamp], stock) { matched.push(lamp) }
+    if can_supply(choices[lamp], choices, matched, stock, shifts) { matched.push(lamp) }
   }
 
   matched
 }
 
-// A lamp's best stack that leaves enough for the `later` lamps.
-fn best_affordable(choices: Choices, lamp: Int, later: [Int], stock: Stock) -> Picks {
+// A lamp's best stack that leaves enough for the `later` lamps. One of them is known to.
+fn best_affordable(
+  choices: Choices,
+  lamp: Int,
+  later: [Int],
+  stock: Stock,
+  shifts: [Int],
+) -> Picks {
   claim is_first_affordable(result, choices, lamp, later, stock)
 
-  for at, picks in choices[lamp] {
-    invariant every tried in choices[lamp][..at] { leaves_short(tried, choices, later, stock) }
+  stacks = supply.in_stock(choices[lamp], stock)
 
-    if not can_cut(stock, picks) { continue }
-
-    rest = after_cutting(copy stock, picks)
-    if can_supply(choices, later, rest) { return picks }
+  // One search rules out a whole run of stacks. The runs start short, since the very best often
+  // will do.
+  var low = 0, high = stacks.size
+  while high - low > 1 {
+    middle = min(4 * low + 1, (low + high) / 2)
+    if can_supply(stacks[low..middle], choices, later, stock, shifts) {
+      high = middle
+    } else {
+      low = middle
+    }
   }
 
-  panic("the stock was found to supply all of these lamps")
+  stacks.get(low) else panic("the stock was found to supply all of these lamps")
 }

@@ -1,22 +1,19 @@
 // Whether the stock can give some lamps a stack each.
 //
-// Trying every choice takes too long when the stock is just short, so the search also puts a price
-// on each gel. If the lamps' cheapest stacks cost more than the whole stock is worth, it's short.
-// That holds for any prices, so how they're set only changes the speed.
+// Trying every choice takes too long when the stock is just enough or just short. So the search
+// first asks how far the stock would go in portions. That usually leads to a supply, or to a price
+// for each gel at which the lamps' cheapest stacks cost more than the whole stock is worth. Either
+// is checked in whole numbers, so the portions only change the speed.
 part proofs/supply
 
+import ./portions { Choices, Portion, Split, least_portion }
 import ./stock { Picks, Stock, after_cutting, can_cut, is_enough_for, is_part_of }
-
-// The stacks that each lamp may take.
-pub type Choices = List<List<Picks>>
-
-// The lamps and stocks that were found to fall short. Many orders of choices lead to each.
-type DeadEnds = Set<(List<Int>, Stock)>
 
 // For a sheet of each gel. None is negative, and a roll's is 0.
 type Prices = List<Int>
 
-type Verdict = enough | short | unsure
+// Two sheets, which may be of one gel.
+type Pair = (Int, Int)
 
 pub spec fn stack_for(stacks: [Picks], lamp: Int) -> [Int] { stacks.get(lamp) else [] }
 
@@ -58,92 +55,118 @@ pub spec fn supplies_beside(
   }
 }
 
-// `lamps` are positions in `choices`.
-pub fn can_supply(choices: Choices, lamps: [Int], stock: Stock) -> Bool {
-  claim result or falls_short(choices, lamps, stock)
+// Whether one lamp can have any of `stacks`, and leave enough for the `others`, which are positions
+// in `choices`. The gels' `shifts` only change the speed.
+pub fn can_supply(
+  stacks: [Picks],
+  choices: Choices,
+  others: [Int],
+  stock: Stock,
+  shifts: [Int],
+) -> Bool {
+  claim result or every picks in stacks { leaves_short(picks, choices, others, stock) }
 
-  var dead_ends = DeadEnds()
-  search(choices, lamps, stock, List.filled(stock.size, 0), edit dead_ends)
+  usable = others.map(lamp => in_stock(choices[lamp], stock)) + [in_stock(stacks, stock)]
+  search(usable, stock, shifts)
 }
 
-fn search(
-  choices: Choices,
-  lamps: List<Int>,
-  stock: Stock,
-  earlier_prices: Prices,
-  edit dead_ends: DeadEnds,
-) -> Bool {
-  proved require all_fall_short(dead_ends, choices) and are_prices(earlier_prices, stock)
+pub fn in_stock(stacks: [Picks], stock: Stock) -> List<Picks> {
+  stacks.filter(picks => can_cut(stock, picks))
+}
 
-  claim all_fall_short(dead_ends, choices)
-  claim result or falls_short(choices, lamps, stock)
+// Where the portions settle nothing, it takes two sheets that they use together. Either some lamp
+// has both, and they might as well be taped into one sheet of a new gel, or no lamp does. Trying a
+// lamp's stacks in turn would repeat the same work for every lamp that's much like it.
+fn search(take choices: Choices, stock: Stock, shifts: [Int]) -> Bool {
+  var usable = choices
+  while usable.all(stacks => not stacks.is_empty()) {
+    split = portions.split(usable, stock)
+    if rounds_to_supply(split.portions, usable, stock) { return true }
 
-  if dead_ends.has((lamps, stock)) { return false }
+    prices = prices_for(split.scarcity, stock)
+    if cost(cheapest_sheets(usable, prices), prices) > worth(stock, prices) { return false }
 
-  usable = lamps.map(lamp => choices[lamp].filter(picks => can_cut(stock, picks)))
+    (first, second) = pair_to_settle(split, stock, shifts)
+    rest: Stock = after_cutting(copy stock, [first, second]) + [1]
+    taped = usable.map(stacks => with_taped(stacks, (first, second), rest))
+    if search(taped, rest, shifts + [shifts[first] + shifts[second]]) { return true }
 
-  // Lamps that can't all be supplied show it soonest if the one with the least choice goes first.
-  next = usable.find_min_by(stacks => stacks.size) else return true
-  others = lamps[..next] + lamps[next + 1..]
-  var prices = copy earlier_prices, rounds = 1
-  for at, picks in usable[next] {
-    invariant every tried in usable[next][..at] { leaves_short(tried, choices, others, stock) }
-
-    match judge_by_price(usable, stock, edit prices, rounds) {
-      :enough => return true
-      :short => {
-        proof priced_out_falls_short(usable, choices, lamps, stock, prices)
-        break
-      }
-      :unsure => {}
-    }
-
-    known = dead_ends.size
-    rest = after_cutting(copy stock, picks)
-    if search(choices, others, rest, prices, edit dead_ends) { return true }
-
-    // Good prices can take a thousand rounds, which only pay where the search is proving long.
-    rounds = 1 + (dead_ends.size - known) / 4
+    for edit stacks in usable { stacks.retain(picks => not has_pair(picks, (first, second))) }
   }
 
-  prove falls_short(choices, lamps, stock) by {
-    if every tried in usable[next] { leaves_short(tried, choices, others, stock) } {
-      every_choice_falls_short(usable, choices, lamps, next, stock)
-    }
-  }
-
-  dead_ends.add((lamps, stock))
   false
 }
 
-// In each round, every lamp asks for its cheapest stack. A gel's price then rises by the sheets
-// that it's short of, or falls by those that are left over.
-fn judge_by_price(
-  usable: [List<Picks>],
-  stock: Stock,
-  edit prices: Prices,
-  rounds: Int,
-) -> Verdict {
-  proved require are_prices(prices, stock)
-
-  claim are_prices(prices, stock)
-  claim if result is :short {
-    least_bill(usable, prices) > worth_of(stock, prices, stock.size)
-  }
-
-  for _ in 0..rounds {
-    wanted = cheapest_sheets(usable, prices)
-    if cost(wanted, prices) > worth(stock, prices) { return :short }
-    if can_cut(stock, wanted) { return :enough }
-
-    for gel, sheets in stock {
-      if sheets is some(left) {
-        prices[gel] = max(prices[gel] + wanted.count(at => at == gel) - left, 0)
-      }
+// Gives out whole stacks for the largest portions, and then any that are left to the other lamps.
+fn rounds_to_supply(split: [Portion], usable: Choices, stock: Stock) -> Bool {
+  var left = copy stock, is_served = List.filled(usable.size, false)
+  for portion in split.sorted_by(portion => -portion.amount) {
+    if not is_served[portion.lamp] and can_cut(left, portion.picks) {
+      left = after_cutting(left, portion.picks)
+      is_served[portion.lamp] = true
     }
   }
 
-  :unsure
+  for lamp, stacks in usable {
+    if is_served[lamp] { continue }
+
+    picks = stacks.first_where(listed => can_cut(left, listed)) else return false
+    left = after_cutting(left, picks)
+  }
+
+  true
+}
+
+// A pair that's used a whole number of times would leave the portions as they are. Of the rest, the
+// strongest gels go first, since the weak ones that trim a stack can mostly stand in for each
+// other.
+fn pair_to_settle(split: Split, stock: Stock, shifts: [Int]) -> Pair {
+  var amounts = Map<Pair, F64>()
+  for portion in split.portions {
+    // Sheets of a gel that there's plenty of could be taped without end.
+    scarce = portion.picks.filter(gel => split.uses_up(gel, stock))
+    var pairs = List<Pair>()
+    for at, second in scarce {
+      for first in scarce[..at] { pairs.push_unique((first, second)) }
+    }
+
+    for pair in pairs { amounts.get_or_insert(pair, 0) += portion.amount }
+  }
+
+  entries = amounts.entry_list()
+  chosen = entries.max_by(
+    entry => (
+      (entry.value - entry.value.round()).abs() > least_portion,
+      shifts[entry.key.0].abs() + shifts[entry.key.1].abs(),
+    )
+  ) else panic("portions with one scarce sheet each are whole, so they settle it")
+  chosen.key
+}
+
+fn has_pair(picks: Picks, pair: Pair) -> Bool {
+  picks.find(pair.0) is some(at) and (picks[..at].has(pair.1) or picks[at + 1..].has(pair.1))
+}
+
+// The stacks that can be cut from `rest`, whose last gel is the taped pair.
+fn with_taped(stacks: [Picks], pair: Pair, rest: Stock) -> List<Picks> {
+  taped = stacks
+    .filter(picks => has_pair(picks, pair))
+    .map(picks => without_sheet(without_sheet(picks, pair.0), pair.1) + [rest.size - 1])
+  in_stock(taped, rest) + in_stock(stacks, rest)
+}
+
+fn without_sheet(picks: Picks, gel: Int) -> Picks {
+  at = picks.find(gel) else panic("the stack has the pair")
+  picks[..at] + picks[at + 1..]
+}
+
+// Any prices will do, so a scarcity that's just below 0 from rounding is taken as 0.
+fn prices_for(scarcity: [F64], stock: Stock) -> Prices {
+  claim are_prices(result, stock)
+
+  List.filled_by(stock.size, gel => {
+    if stock[gel] is none { 0 } else { (scarcity[gel] * 1e9).to_int_clamped(0, 1_000_000_000) }
+  })
 }
 
 // The sheets of each lamp's cheapest stack.
@@ -152,8 +175,7 @@ fn cheapest_sheets(usable: [List<Picks>], prices: Prices) -> List<Int> {
 
   var sheets = List<Int>()
   for stacks in usable {
-    cheapest = stacks.min_by(picks => cost(picks, prices))
-      else panic("even the lamp with the least choice has a stack")
+    cheapest = stacks.min_by(picks => cost(picks, prices)) else panic("every lamp has a stack")
     sheets.extend(cheapest)
   }
 

@@ -1,10 +1,6 @@
 // Why the search for a supply never gives up on one that exists.
 part of supply
 
-spec fn all_fall_short(dead_ends: DeadEnds, choices: Choices) -> Bool {
-  every dead_end in dead_ends { falls_short(choices, dead_end.0, dead_end.1) }
-}
-
 spec fn has_all_in_stock(
   usable: [List<Picks>],
   choices: Choices,
