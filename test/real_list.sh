@@ -208,3 +208,14 @@ G 3/4 CTB            1     0
 G 1/2 CTB            1     0
 G 1/8 CTO            2     0
 PLAN
+
+# A search over lamps and stocks found these, each of which is slow for some one way of choosing
+# what to try next.
+plan_quickly '0 2 0 2 2 2 0 1 0 0 1 1 1 2 0 0 2 2 1 2 0 1 1 1 2 2 0 2 0 1 2 1 2 1 0 0 1 0 2' \
+  '4000 8696 8696 8696 8696 8696 11236 8696 8696 11236 11236 11236 8696'
+plan_quickly '1 2 1 1 1 0 0 1 1 1 1 1 0 1 1 0 1 0 1 1 0 1 1 1 1 0 0 1 1 0 0 0 1 0 1 0 1 0 1' \
+  '4000 4651 4902 2309 5714 4651 5650 4854 4902 2336 2309 5051 4608 --within 10'
+plan_quickly '0 0 0 1 1 0 1 1 1 1 2 0 1 0 0 0 1 1 0 0 1 1 0 1 0 1 2 1 1 3 1 1 0 1 1 3 0 1 1' \
+  '4000 5405 5780 5714 5525 5682 5682 5682 5682 5714 5714 5682 5525 --within 10'
+plan_quickly '0 1 1 0 1 1 0 1 1 1 0 0 0 0 0 0 0 2 2 2 0 1 1 0 0 2 1 0 0 0 0 0 1 1 0 0 1 2 1' \
+  '4000 5435 5435 5650 5102 5650 5435 5236 5208 5102 5208 5102 4950'
