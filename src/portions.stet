@@ -76,7 +76,7 @@ fn Row.portion(self) -> Portion? {
 }
 
 // Anything less comes from the traces.
-pub const least_portion = 1e-4
+const least_portion = 1e-4
 
 // Brings in the lamp's cheapest stack, if that would serve more.
 fn Tableau.try_stacks(edit self, lamp: Int, stacks: [Picks], stock: Stock) -> Bool {

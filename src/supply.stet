@@ -6,7 +6,7 @@
 // is checked in whole numbers, so the portions only change the speed.
 part proofs/supply
 
-import ./portions { Choices, Portion, Split, least_portion }
+import ./portions { Choices, Portion, Split }
 import ./stock { Picks, Stock, after_cutting, can_cut, is_enough_for, is_part_of }
 
 // For a sheet of each gel. None is negative, and a roll's is 0.
@@ -14,6 +14,17 @@ type Prices = List<Int>
 
 // Two sheets, which may be of one gel.
 type Pair = (Int, Int)
+
+type Verdict = enough | short | unsure
+
+// What decides which pair is settled next.
+type Guide {
+  // For each gel, how far it shifts, and how scarce it has been in all the dead ends so far.
+  strength: List<F64>,
+  blame: List<F64>,
+  follows_blame: Bool = true,
+  steps_left: Int = 0,
+}
 
 pub spec fn stack_for(stacks: [Picks], lamp: Int) -> [Int] { stacks.get(lamp) else [] }
 
@@ -66,8 +77,26 @@ pub fn can_supply(
 ) -> Bool {
   claim result or every picks in stacks { leaves_short(picks, choices, others, stock) }
 
-  usable = others.map(lamp => in_stock(choices[lamp], stock)) + [in_stock(stacks, stock)]
-  search(usable, stock, shifts)
+  var usable = others.map(lamp => in_stock(choices[lamp], stock)) + [in_stock(stacks, stock)]
+  var guide = Guide {
+    strength: shifts.map(shift => F64(shift.abs())),
+    blame: List.filled(stock.size, 0.0),
+  }
+
+  // Either order of pairs is very slow on some stocks, but seldom on the same ones. So they take
+  // turns, which grow until one is long enough.
+  var steps = 30
+  loop {
+    guide.steps_left = steps
+    match search(edit usable, stock, edit guide) {
+      :enough => return true
+      :short => return false
+      :unsure => {}
+    }
+
+    guide.follows_blame = not guide.follows_blame
+    steps *= 2
+  }
 }
 
 pub fn in_stock(stacks: [Picks], stock: Stock) -> List<Picks> {
@@ -77,24 +106,31 @@ pub fn in_stock(stacks: [Picks], stock: Stock) -> List<Picks> {
 // Where the portions settle nothing, it takes two sheets that they use together. Either some lamp
 // has both, and they might as well be taped into one sheet of a new gel, or no lamp does. Trying a
 // lamp's stacks in turn would repeat the same work for every lamp that's much like it.
-fn search(take choices: Choices, stock: Stock, shifts: [Int]) -> Bool {
-  var usable = choices
+fn search(edit usable: Choices, stock: Stock, edit guide: Guide) -> Verdict {
   while usable.all(stacks => not stacks.is_empty()) {
+    if guide.steps_left == 0 { return :unsure }
+    guide.steps_left -= 1
+
     split = portions.split(usable, stock)
-    if rounds_to_supply(split.portions, usable, stock) { return true }
+    if rounds_to_supply(split.portions, usable, stock) { return :enough }
 
     prices = prices_for(split.scarcity, stock)
-    if cost(cheapest_sheets(usable, prices), prices) > worth(stock, prices) { return false }
+    if cost(cheapest_sheets(usable, prices), prices) > worth(stock, prices) {
+      for gel, edit blame in guide.blame { blame += split.scarcity[gel] }
+      return :short
+    }
 
-    (first, second) = pair_to_settle(split, stock, shifts)
-    rest: Stock = after_cutting(copy stock, [first, second]) + [1]
-    taped = usable.map(stacks => with_taped(stacks, (first, second), rest))
-    if search(taped, rest, shifts + [shifts[first] + shifts[second]]) { return true }
+    pair =
+      pair_to_settle(split, stock, if guide.follows_blame { guide.blame } else { guide.strength })
+    rest: Stock = after_cutting(copy stock, [pair.0, pair.1]) + [1]
+    var taped = usable.map(stacks => with_taped(stacks, pair, rest))
+    verdict = search(edit taped, rest, edit guide)
+    if verdict is not :short { return verdict }
 
-    for edit stacks in usable { stacks.retain(picks => not has_pair(picks, (first, second))) }
+    for edit stacks in usable { stacks.retain(picks => not has_pair(picks, pair)) }
   }
 
-  false
+  :short
 }
 
 // Gives out whole stacks for the largest portions, and then any that are left to the other lamps.
@@ -117,10 +153,9 @@ fn rounds_to_supply(split: [Portion], usable: Choices, stock: Stock) -> Bool {
   true
 }
 
-// A pair that's used a whole number of times would leave the portions as they are. Of the rest, the
-// strongest gels go first, since the weak ones that trim a stack can mostly stand in for each
-// other.
-fn pair_to_settle(split: Split, stock: Stock, shifts: [Int]) -> Pair {
+// Takes the pair whose gels both weigh the most, and whose use is furthest from a whole number of
+// times.
+fn pair_to_settle(split: Split, stock: Stock, weights: [F64]) -> Pair {
   var amounts = Map<Pair, F64>()
   for portion in split.portions {
     // Sheets of a gel that there's plenty of could be taped without end.
@@ -133,14 +168,13 @@ fn pair_to_settle(split: Split, stock: Stock, shifts: [Int]) -> Pair {
     for pair in pairs { amounts.get_or_insert(pair, 0) += portion.amount }
   }
 
-  entries = amounts.entry_list()
-  chosen = entries.max_by(
-    entry => (
-      (entry.value - entry.value.round()).abs() > least_portion,
-      shifts[entry.key.0].abs() + shifts[entry.key.1].abs(),
-    )
-  ) else panic("portions with one scarce sheet each are whole, so they settle it")
-  chosen.key
+  chosen = amounts.entry_list().max_by(entry => {
+    // A taped pair has no weight.
+    weight = min(weights.get(entry.key.0) else 0, weights.get(entry.key.1) else 0)
+    (weight + 0.001) * (entry.value - entry.value.round()).abs()
+  })
+
+  chosen?.key else panic("portions with one scarce sheet each are whole, so they settle it")
 }
 
 fn has_pair(picks: Picks, pair: Pair) -> Bool {
