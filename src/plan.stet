@@ -165,7 +165,11 @@ fn lamps_to_match(choices: Choices, stock: Stock, shifts: [Int]) -> List<Int> {
 
   var matched = List<Int>()
   for lamp in 0..choices.size {
-    if can_supply(choices[lamp], choices, matched, stock, shifts) { matched.push(lamp) }
+    if can_supply(choices[lamp], choices, matched, stock, shifts) {
+      matched.push(lamp)
+    } else {
+      proof every_choice_falls_short(choices, matched, lamp, stock)
+    }
   }
 
   matched
@@ -187,6 +191,9 @@ fn best_affordable(
   // will do.
   var low = 0, high = stacks.size
   while high - low > 1 {
+    invariant 0 <= low <= high <= stacks.size
+    invariant every tried in stacks[..low] { leaves_short(tried, choices, later, stock) }
+
     middle = min(4 * low + 1, (low + high) / 2)
     if can_supply(stacks[low..middle], choices, later, stock, shifts) {
       high = middle
@@ -195,5 +202,7 @@ fn best_affordable(
     }
   }
 
-  stacks.get(low) else panic("the stock was found to supply all of these lamps")
+  best = stacks.get(low) else panic("the stock was found to supply all of these lamps")
+  proof first_in_stock_is_first(choices, lamp, later, stock, low)
+  best
 }

@@ -32,6 +32,9 @@ pub spec fn is_left_after(rest: Stock, stock: Stock, picks: [Int]) -> Bool {
 
 pub fn can_cut(stock: Stock, picks: [Int]) -> Bool {
   claim result == is_enough_for(stock, picks)
+  claim if result {
+    every gel in picks { gel < stock.size }
+  }
 
   picks.all(at => if stock[at] is some(left) {
     picks.count(each => each == at) <= left

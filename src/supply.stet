@@ -7,7 +7,7 @@
 part proofs/supply
 
 import ./portions { Choices, Portion, Split }
-import ./stock { Picks, Stock, after_cutting, can_cut, is_enough_for, is_part_of }
+import ./stock { Picks, Stock, after_cutting, can_cut, is_enough_for, is_left_after, is_part_of }
 
 // For a sheet of each gel. None is negative, and a roll's is 0.
 type Prices = List<Int>
@@ -86,11 +86,18 @@ pub fn can_supply(
   // Either order of pairs is very slow on some stocks, but seldom on the same ones. So they take
   // turns, which grow until one is long enough.
   var steps = 30
+  spec at_first = usable
+  prove has_all_in_stock(at_first, stacks, choices, others, stock)
   loop {
+    invariant are_listed(usable, stock) and keeps_supplies(usable, at_first, stock)
+
     guide.steps_left = steps
     match search(edit usable, stock, edit guide) {
       :enough => return true
-      :short => return false
+      :short => {
+        proof short_leaves_short(at_first, stacks, choices, others, stock)
+        return false
+      }
       :unsure => {}
     }
 
@@ -100,6 +107,9 @@ pub fn can_supply(
 }
 
 pub fn in_stock(stacks: [Picks], stock: Stock) -> List<Picks> {
+  claim result == stacks.filter(picks => is_enough_for(stock, picks))
+  claim every picks in result { is_listed(picks, stock) }
+
   stacks.filter(picks => can_cut(stock, picks))
 }
 
@@ -107,7 +117,14 @@ pub fn in_stock(stacks: [Picks], stock: Stock) -> List<Picks> {
 // has both, and they might as well be taped into one sheet of a new gel, or no lamp does. Trying a
 // lamp's stacks in turn would repeat the same work for every lamp that's much like it.
 fn search(edit usable: Choices, stock: Stock, edit guide: Guide) -> Verdict {
+  proved require are_listed(usable, stock)
+
+  claim are_listed(usable, stock) and keeps_supplies(usable, old usable, stock)
+  claim if result is :short { is_short(usable, stock) }
+
   while usable.all(stacks => not stacks.is_empty()) {
+    invariant are_listed(usable, stock) and keeps_supplies(usable, old usable, stock)
+
     if guide.steps_left == 0 { return :unsure }
     guide.steps_left -= 1
 
@@ -116,6 +133,7 @@ fn search(edit usable: Choices, stock: Stock, edit guide: Guide) -> Verdict {
 
     prices = prices_for(split.scarcity, stock)
     if cost(cheapest_sheets(usable, prices), prices) > worth(stock, prices) {
+      proof priced_out_is_short(usable, stock, prices)
       for gel, edit blame in guide.blame { blame += split.scarcity[gel] }
       return :short
     }
@@ -124,10 +142,13 @@ fn search(edit usable: Choices, stock: Stock, edit guide: Guide) -> Verdict {
       pair_to_settle(split, stock, if guide.follows_blame { guide.blame } else { guide.strength })
     rest: Stock = after_cutting(copy stock, [pair.0, pair.1]) + [1]
     var taped = usable.map(stacks => with_taped(stacks, pair, rest))
+    spec all_taped = taped
     verdict = search(edit taped, rest, edit guide)
     if verdict is not :short { return verdict }
 
-    for edit stacks in usable { stacks.retain(picks => not has_pair(picks, pair)) }
+    spec before = usable
+    drop_pair(edit usable, pair)
+    proof no_supply_has_pair(usable, before, all_taped, pair, stock, rest)
   }
 
   :short
@@ -178,18 +199,39 @@ fn pair_to_settle(split: Split, stock: Stock, weights: [F64]) -> Pair {
 }
 
 fn has_pair(picks: Picks, pair: Pair) -> Bool {
-  picks.find(pair.0) is some(at) and (picks[..at].has(pair.1) or picks[at + 1..].has(pair.1))
+  claim result == holds_pair(picks, pair)
+
+  picks.has(pair.0) and without_sheet(picks, pair.0).has(pair.1)
+}
+
+fn drop_pair(edit usable: Choices, pair: Pair) {
+  claim is_without_pair(usable, old usable, pair)
+
+  for edit stacks in usable { stacks.retain(picks => not has_pair(picks, pair)) }
 }
 
 // The stacks that can be cut from `rest`, whose last gel is the taped pair.
 fn with_taped(stacks: [Picks], pair: Pair, rest: Stock) -> List<Picks> {
-  taped = stacks
-    .filter(picks => has_pair(picks, pair))
-    .map(picks => without_sheet(without_sheet(picks, pair.0), pair.1) + [rest.size - 1])
+  claim has_all_taped(result, stacks, pair, rest)
+  claim every picks in result { is_listed(picks, rest) }
+
+  var taped = List<Picks>()
+  for at, picks in stacks {
+    invariant every done in stacks[..at] {
+      if holds_pair(done, pair) { taped.has(tape(done, pair, rest.size - 1)) }
+    }
+
+    if has_pair(picks, pair) {
+      taped.push(without_sheet(without_sheet(picks, pair.0), pair.1) + [rest.size - 1])
+    }
+  }
+
   in_stock(taped, rest) + in_stock(stacks, rest)
 }
 
 fn without_sheet(picks: Picks, gel: Int) -> Picks {
+  claim result == one_fewer(picks, gel)
+
   at = picks.find(gel) else panic("the stack has the pair")
   picks[..at] + picks[at + 1..]
 }

@@ -30,6 +30,25 @@ spec fn is_first_affordable(
   }
 }
 
+proof fn every_choice_falls_short(choices: Choices, others: [Int], lamp: Int, stock: Stock) {
+  require 0 <= lamp < choices.size
+  require every picks in choices[lamp] { leaves_short(picks, choices, others, stock) }
+
+  claim falls_short(choices, others + [lamp], stock)
+}
+
+// The stacks that aren't in stock leave the later lamps short too.
+proof fn first_in_stock_is_first(choices: Choices, lamp: Int, later: [Int], stock: Stock, at: Int) {
+  require 0 <= lamp < choices.size
+
+  spec stacks = choices[lamp].filter(picks => is_enough_for(stock, picks))
+
+  require 0 <= at < stacks.size
+  require every tried in stacks[..at] { leaves_short(tried, choices, later, stock) }
+
+  claim is_first_affordable(stacks[at], choices, lamp, later, stock)
+}
+
 spec fn matches_each(
   rival: [Picks],
   matched: [Int],

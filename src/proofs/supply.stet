@@ -1,30 +1,235 @@
 // Why the search for a supply never gives up on one that exists.
 part of supply
 
+spec fn sheets_in(taken: [Picks], gel: Int) -> Int { taken.sum(picks => picks.count_of(gel)) }
+
+// Each lamp has taken one of its stacks, and the stock has them all.
+spec fn serves(taken: [Picks], usable: [List<Picks>], stock: Stock) -> Bool {
+  taken.size == usable.size
+    and (every lamp, picks in taken { usable[lamp].has(picks) })
+    and every gel, sheets in stock {
+      if sheets is some(left) { sheets_in(taken, gel) <= left }
+    }
+}
+
+spec fn is_short(usable: [List<Picks>], stock: Stock) -> Bool {
+  every taken: List<Picks> { not serves(taken, usable, stock) }
+}
+
+spec fn keeps_supplies(usable: [List<Picks>], before: [List<Picks>], stock: Stock) -> Bool {
+  every taken: List<Picks> {
+    if serves(taken, before, stock) { serves(taken, usable, stock) }
+  }
+}
+
+// No stack has a gel beyond the stock's, where a taped pair will go.
+spec fn is_listed(picks: [Int], stock: Stock) -> Bool {
+  every gel in picks { gel < stock.size }
+}
+
+spec fn are_listed(usable: [List<Picks>], stock: Stock) -> Bool {
+  every stacks in usable {
+    every picks in stacks { is_listed(picks, stock) }
+  }
+}
+
+spec fn keeps_all_in_stock(kept: [Picks], stacks: [Picks], stock: Stock) -> Bool {
+  every picks in stacks {
+    if is_enough_for(stock, picks) { kept.has(picks) }
+  }
+}
+
+// The last lamp is the one that may have `stacks`.
 spec fn has_all_in_stock(
   usable: [List<Picks>],
+  stacks: [Picks],
   choices: Choices,
-  lamps: [Int],
+  others: [Int],
   stock: Stock,
 ) -> Bool {
-  usable.size == lamps.size and every at, lamp in lamps {
-    0 <= lamp < choices.size and every picks in choices[lamp] {
-      if is_enough_for(stock, picks) { usable[at].has(picks) }
+  usable.size == others.size + 1
+    and keeps_all_in_stock(usable[others.size], stacks, stock)
+    and every at, lamp in others {
+      0 <= lamp < choices.size and keeps_all_in_stock(usable[at], choices[lamp], stock)
+    }
+}
+
+proof fn short_leaves_short(
+  usable: [List<Picks>],
+  stacks: [Picks],
+  choices: Choices,
+  others: [Int],
+  stock: Stock,
+) {
+  require has_all_in_stock(usable, stacks, choices, others, stock) and is_short(usable, stock)
+
+  claim every picks in stacks { leaves_short(picks, choices, others, stock) }
+
+  prove every picks in stacks {
+    every given: List<Picks> { not supplies_beside(picks, given, choices, others, stock) }
+  } by {
+    if supplies_beside(picks, given, choices, others, stock) {
+      parts_serve(picks, given, usable, stacks, choices, others, stock)
     }
   }
 }
 
-proof fn every_choice_falls_short(
+// For each lamp, one of its choices that's part of the stack that it's given.
+spec fn parts_of(given: [Picks], choices: Choices, lamps: [Int]) -> [Picks] {
+  lamps.map(lamp => {
+    (choices.get(lamp) else []).first_where(picks => is_part_of(picks, stack_for(given, lamp)))
+      else []
+  })
+}
+
+proof fn parts_serve(
+  picks: Picks,
+  given: [Picks],
   usable: [List<Picks>],
+  stacks: [Picks],
   choices: Choices,
-  lamps: [Int],
-  at: Int,
+  others: [Int],
   stock: Stock,
 ) {
-  require has_all_in_stock(usable, choices, lamps, stock) and 0 <= at < lamps.size
-  require every tried in usable[at] { leaves_short(tried, choices, lamps.without(at), stock) }
+  require has_all_in_stock(usable, stacks, choices, others, stock) and stacks.has(picks)
+  require supplies_beside(picks, given, choices, others, stock)
 
-  claim falls_short(choices, lamps, stock)
+  claim not is_short(usable, stock)
+
+  parts = parts_of(given, choices, others)
+  prove every at, lamp in others {
+    choices[lamp].has(parts[at]) and is_part_of(parts[at], stack_for(given, lamp))
+  }
+
+  taken = parts + [picks]
+  prove every gel, sheets in stock {
+    if sheets is some(left) { sheets_in(taken, gel) <= left }
+  } by {
+    parts_take_no_more(parts, given, others, gel)
+  }
+
+  each_is_in_stock(taken, stock)
+  prove serves(taken, usable, stock)
+}
+
+proof fn parts_take_no_more(parts: [Picks], given: [Picks], lamps: [Int], gel: Int) {
+  require parts.size == lamps.size
+  require every at, lamp in lamps { is_part_of(parts[at], stack_for(given, lamp)) }
+
+  claim sheets_in(parts, gel) <= sheets_used(given, lamps, gel)
+
+  if lamps.size > 0 {
+    parts_take_no_more(parts[..lamps.size - 1], given, lamps[..lamps.size - 1], gel)
+  }
+}
+
+proof fn each_is_in_stock(taken: [Picks], stock: Stock) {
+  require every gel, sheets in stock {
+    if sheets is some(left) { sheets_in(taken, gel) <= left }
+  }
+
+  claim every picks in taken { is_enough_for(stock, picks) }
+}
+
+spec fn one_fewer(picks: [Int], gel: Int) -> [Int] {
+  if picks.find(gel) is some(at) { picks.without(at) } else { picks }
+}
+
+spec fn holds_pair(picks: [Int], pair: Pair) -> Bool {
+  picks.has(pair.0) and one_fewer(picks, pair.0).has(pair.1)
+}
+
+spec fn tape(picks: [Int], pair: Pair, new_gel: Int) -> [Int] {
+  one_fewer(one_fewer(picks, pair.0), pair.1) + [new_gel]
+}
+
+spec fn has_all_taped(taped: [Picks], stacks: [Picks], pair: Pair, rest: Stock) -> Bool {
+  keeps_all_in_stock(taped, stacks, rest) and every picks in stacks {
+    if holds_pair(picks, pair) and is_enough_for(rest, tape(picks, pair, rest.size - 1)) {
+      taped.has(tape(picks, pair, rest.size - 1))
+    }
+  }
+}
+
+spec fn is_without_pair(apart: [List<Picks>], usable: [List<Picks>], pair: Pair) -> Bool {
+  apart.size == usable.size and every lamp, stacks in usable {
+    apart[lamp] == stacks.filter(picks => not holds_pair(picks, pair))
+  }
+}
+
+// `taped` and `rest` are `usable` and `stock` once the pair is taped.
+spec fn is_taping(
+  taped: [List<Picks>],
+  rest: Stock,
+  usable: [List<Picks>],
+  stock: Stock,
+  pair: Pair,
+) -> Bool {
+  rest.size == stock.size + 1
+    and is_left_after(rest[..stock.size], stock, [pair.0, pair.1])
+    and rest[stock.size] == 1
+    and taped.size == usable.size
+    and every lamp, stacks in usable { has_all_taped(taped[lamp], stacks, pair, rest) }
+}
+
+proof fn no_supply_has_pair(
+  apart: [List<Picks>],
+  usable: [List<Picks>],
+  taped: [List<Picks>],
+  pair: Pair,
+  stock: Stock,
+  rest: Stock,
+) {
+  require are_listed(usable, stock) and is_without_pair(apart, usable, pair)
+  require is_taping(taped, rest, usable, stock, pair) and is_short(taped, rest)
+
+  claim are_listed(apart, stock) and keeps_supplies(apart, usable, stock)
+
+  prove every taken: List<Picks> {
+    if serves(taken, usable, stock) { serves(taken, apart, stock) }
+  } by {
+    if taken.find_where(picks => holds_pair(picks, pair)) is some(lamp) {
+      taping_serves(taken, lamp, usable, taped, pair, stock, rest)
+    }
+  }
+}
+
+// If a lamp of a supply has the pair, it can take the taped sheet instead.
+proof fn taping_serves(
+  taken: [Picks],
+  lamp: Int,
+  usable: [List<Picks>],
+  taped: [List<Picks>],
+  pair: Pair,
+  stock: Stock,
+  rest: Stock,
+) {
+  require are_listed(usable, stock) and is_taping(taped, rest, usable, stock, pair)
+  require serves(taken, usable, stock) and 0 <= lamp < taken.size and holds_pair(taken[lamp], pair)
+
+  claim not is_short(taped, rest)
+
+  retaken = taken.with_item_at(lamp, tape(taken[lamp], pair, stock.size))
+  prove every picks in taken { picks.count_of(stock.size) == 0 }
+  prove sheets_in(taken, stock.size) == 0
+  prove every gel, sheets in rest {
+    if sheets is some(left) { sheets_in(retaken, gel) <= left }
+  } by {
+    taping_trades_sheets(taken, lamp, pair, stock.size, gel)
+  }
+
+  each_is_in_stock(retaken, rest)
+  prove serves(retaken, taped, rest)
+}
+
+proof fn taping_trades_sheets(taken: [Picks], lamp: Int, pair: Pair, new_gel: Int, gel: Int) {
+  require 0 <= lamp < taken.size and holds_pair(taken[lamp], pair)
+
+  claim sheets_in(taken.with_item_at(lamp, tape(taken[lamp], pair, new_gel)), gel)
+    == sheets_in(taken, gel) - [pair.0, pair.1].count_of(gel) + [new_gel].count_of(gel)
+
+  prove tape(taken[lamp], pair, new_gel).count_of(gel)
+    == taken[lamp].count_of(gel) - [pair.0, pair.1].count_of(gel) + [new_gel].count_of(gel)
 }
 
 spec fn are_prices(prices: Prices, stock: Stock) -> Bool {
@@ -56,95 +261,61 @@ spec fn least_bill(usable: [List<Picks>], prices: Prices) -> Int {
   usable.sum(stacks => least_cost(stacks, prices))
 }
 
-spec fn bill(stacks: [Picks], lamps: [Int], prices: Prices, gels: Int) -> Int {
-  lamps.sum(lamp => cost_of(stack_for(stacks, lamp), prices, gels))
+spec fn bill(taken: [Picks], prices: Prices, gels: Int) -> Int {
+  taken.sum(picks => cost_of(picks, prices, gels))
 }
 
 // A supply would cost at least the cheapest stacks, and at most what the stock is worth.
-proof fn priced_out_falls_short(
-  usable: [List<Picks>],
-  choices: Choices,
-  lamps: [Int],
-  stock: Stock,
-  prices: Prices,
-) {
-  require has_all_in_stock(usable, choices, lamps, stock) and are_prices(prices, stock)
+proof fn priced_out_is_short(usable: [List<Picks>], stock: Stock, prices: Prices) {
+  require are_prices(prices, stock)
   require least_bill(usable, prices) > worth_of(stock, prices, stock.size)
 
-  claim falls_short(choices, lamps, stock)
+  claim is_short(usable, stock)
 
-  prove every stacks: List<Picks> { not supplies(stacks, choices, lamps, stock) } by {
-    if supplies(stacks, choices, lamps, stock) {
-      bill_is_at_least_cheapest(stacks, usable, choices, lamps, stock, prices, lamps.size)
-      bill_is_at_most_worth(stacks, choices, lamps, stock, prices, stock.size)
+  prove every taken: List<Picks> { not serves(taken, usable, stock) } by {
+    if serves(taken, usable, stock) {
+      bill_is_at_least_cheapest(taken, usable, prices)
+      bill_is_at_most_worth(taken, usable, stock, prices, stock.size)
     }
   }
 }
 
-proof fn bill_is_at_least_cheapest(
-  stacks: [Picks],
-  usable: [List<Picks>],
-  choices: Choices,
-  lamps: [Int],
-  stock: Stock,
-  prices: Prices,
-  count: Int,
-) {
-  require has_all_in_stock(usable, choices, lamps, stock) and are_prices(prices, stock)
-  require supplies(stacks, choices, lamps, stock) and 0 <= count <= lamps.size
+proof fn bill_is_at_least_cheapest(taken: [Picks], usable: [List<Picks>], prices: Prices) {
+  require taken.size == usable.size and every lamp, picks in taken { usable[lamp].has(picks) }
 
-  claim least_bill(usable[..count], prices) <= bill(stacks, lamps[..count], prices, prices.size)
+  claim least_bill(usable, prices) <= bill(taken, prices, prices.size)
 
-  if count > 0 {
-    bill_is_at_least_cheapest(stacks, usable, choices, lamps, stock, prices, count - 1)
-    own = stack_for(stacks, lamps[count - 1])
-    if usable[count - 1].first_where(picks => is_part_of(picks, own)) is some(picks) {
-      part_costs_no_more(picks, own, prices, prices.size)
-    }
+  if taken.size > 0 {
+    bill_is_at_least_cheapest(taken[..taken.size - 1], usable[..taken.size - 1], prices)
   }
 }
 
 proof fn bill_is_at_most_worth(
-  stacks: [Picks],
-  choices: Choices,
-  lamps: [Int],
+  taken: [Picks],
+  usable: [List<Picks>],
   stock: Stock,
   prices: Prices,
   gels: Int,
 ) {
-  require supplies(stacks, choices, lamps, stock) and are_prices(prices, stock)
-  require 0 <= gels <= stock.size
+  require serves(taken, usable, stock) and are_prices(prices, stock) and 0 <= gels <= stock.size
 
-  claim bill(stacks, lamps, prices, gels) <= worth_of(stock, prices, gels)
+  claim bill(taken, prices, gels) <= worth_of(stock, prices, gels)
 
   if gels > 0 {
-    bill_is_at_most_worth(stacks, choices, lamps, stock, prices, gels - 1)
-    bill_adds_a_gel(stacks, lamps, prices, gels - 1)
+    bill_is_at_most_worth(taken, usable, stock, prices, gels - 1)
+    bill_adds_a_gel(taken, prices, gels - 1)
   }
 }
 
-proof fn part_costs_no_more(part: [Int], whole: [Int], prices: Prices, gels: Int) {
-  require is_part_of(part, whole) and 0 <= gels <= prices.size
-  require every price in prices { price >= 0 }
-
-  claim cost_of(part, prices, gels) <= cost_of(whole, prices, gels)
-
-  if gels > 0 {
-    part_costs_no_more(part, whole, prices, gels - 1)
-    cost_adds_a_gel(part, prices, gels - 1)
-    cost_adds_a_gel(whole, prices, gels - 1)
-  }
-}
-
-proof fn bill_adds_a_gel(stacks: [Picks], lamps: [Int], prices: Prices, gel: Int) {
+proof fn bill_adds_a_gel(taken: [Picks], prices: Prices, gel: Int) {
   require 0 <= gel < prices.size
 
-  claim bill(stacks, lamps, prices, gel + 1)
-    == bill(stacks, lamps, prices, gel) + sheets_used(stacks, lamps, gel) * prices[gel]
+  claim bill(taken, prices, gel + 1)
+    == bill(taken, prices, gel) + sheets_in(taken, gel) * prices[gel]
 
-  if lamps.last() is some(last) {
-    bill_adds_a_gel(stacks, lamps[..lamps.size - 1], prices, gel)
-    cost_adds_a_gel(stack_for(stacks, last), prices, gel)
+  if taken.last() is some(last) {
+    bill_adds_a_gel(taken[..taken.size - 1], prices, gel)
+    cost_adds_a_gel(last, prices, gel)
   }
 }
 
