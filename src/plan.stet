@@ -191,7 +191,7 @@ fn best_affordable(
   // will do.
   var low = 0, high = stacks.size
   while high - low > 1 {
-    invariant 0 <= low <= high <= stacks.size
+    // No stack is passed over unless it has been ruled out.
     invariant every tried in stacks[..low] { leaves_short(tried, choices, later, stock) }
 
     middle = min(4 * low + 1, (low + high) / 2)

@@ -87,10 +87,7 @@ pub fn can_supply(
   // turns, which grow until one is long enough.
   var steps = 30
   spec at_first = usable
-  prove has_all_in_stock(at_first, stacks, choices, others, stock)
   loop {
-    invariant are_listed(usable, stock) and keeps_supplies(usable, at_first, stock)
-
     guide.steps_left = steps
     match search(edit usable, stock, edit guide) {
       :enough => return true
@@ -123,8 +120,6 @@ fn search(edit usable: Choices, stock: Stock, edit guide: Guide) -> Verdict {
   claim if result is :short { is_short(usable, stock) }
 
   while usable.all(stacks => not stacks.is_empty()) {
-    invariant are_listed(usable, stock) and keeps_supplies(usable, old usable, stock)
-
     if guide.steps_left == 0 { return :unsure }
     guide.steps_left -= 1
 

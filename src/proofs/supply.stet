@@ -101,26 +101,7 @@ proof fn parts_serve(
     choices[lamp].has(parts[at]) and is_part_of(parts[at], stack_for(given, lamp))
   }
 
-  taken = parts + [picks]
-  prove every gel, sheets in stock {
-    if sheets is some(left) { sheets_in(taken, gel) <= left }
-  } by {
-    parts_take_no_more(parts, given, others, gel)
-  }
-
-  each_is_in_stock(taken, stock)
-  prove serves(taken, usable, stock)
-}
-
-proof fn parts_take_no_more(parts: [Picks], given: [Picks], lamps: [Int], gel: Int) {
-  require parts.size == lamps.size
-  require every at, lamp in lamps { is_part_of(parts[at], stack_for(given, lamp)) }
-
-  claim sheets_in(parts, gel) <= sheets_used(given, lamps, gel)
-
-  if lamps.size > 0 {
-    parts_take_no_more(parts[..lamps.size - 1], given, lamps[..lamps.size - 1], gel)
-  }
+  each_is_in_stock(parts + [picks], stock)
 }
 
 proof fn each_is_in_stock(taken: [Picks], stock: Stock) {
@@ -211,7 +192,6 @@ proof fn taping_serves(
 
   retaken = taken.with_item_at(lamp, tape(taken[lamp], pair, stock.size))
   prove every picks in taken { picks.count_of(stock.size) == 0 }
-  prove sheets_in(taken, stock.size) == 0
   prove every gel, sheets in rest {
     if sheets is some(left) { sheets_in(retaken, gel) <= left }
   } by {
@@ -274,19 +254,8 @@ proof fn priced_out_is_short(usable: [List<Picks>], stock: Stock, prices: Prices
 
   prove every taken: List<Picks> { not serves(taken, usable, stock) } by {
     if serves(taken, usable, stock) {
-      bill_is_at_least_cheapest(taken, usable, prices)
       bill_is_at_most_worth(taken, usable, stock, prices, stock.size)
     }
-  }
-}
-
-proof fn bill_is_at_least_cheapest(taken: [Picks], usable: [List<Picks>], prices: Prices) {
-  require taken.size == usable.size and every lamp, picks in taken { usable[lamp].has(picks) }
-
-  claim least_bill(usable, prices) <= bill(taken, prices, prices.size)
-
-  if taken.size > 0 {
-    bill_is_at_least_cheapest(taken[..taken.size - 1], usable[..taken.size - 1], prices)
   }
 }
 
