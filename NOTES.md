@@ -16,6 +16,7 @@ None.
 10. A plan's sheet and the printed plan agree: the same lamps in the same order, and each matched lamp with the same stack, result and percentage.
 11. Asking for a sheet never changes which gels a lamp gets. Whenever its sheet can be saved, a plan is printed with the same text and exit code as without `--out`.
 12. No color is ever drawn for a temperature outside 1,000 to 20,000 K.
+13. No lamp gets a worse stack, or goes unmatched, to save time.
 
 ## Other rules
 - Halves round up, so 3,200 K, which is 312.5 mireds, is 313. Mireds go back to kelvin in the same way.
@@ -37,7 +38,7 @@ None.
 - Going in order, a lamp is matched if the stock can match it together with the matched lamps before it, even if they must take dimmer stacks. Of the plans that match those lamps, `plan` takes the one with the best stack for the first, then for the second, and so on.
 - An unmatched lamp is `out of stock` if endless stock would match it, and otherwise has `no match`.
 - A lamp's name is all before the last `=`, and can't be empty. Two lamps may share one. It may start with a dash, but has to follow `--` if it could be an option, as `-green=3200`, `-overhead=3200` or `--sheet=2` could. So `plan` needs a space in `-o set.ppm`.
-- With the default options and the sample's gels, a plan for twelve lamps takes two seconds at most, whatever the stock.
+- With the default options and the sample's gels, a plan for twelve lamps takes two seconds at most, whatever the stock. On the 39 gels of test/real_list.sh, its three plans take two seconds and 100 MB at most, and other stocks should be about as quick.
 - `light` spreads the light evenly over a cone, which is the whole sphere unless an angle is given.
 - `light` reads no gel list unless it's given gels. Without a distance it converts only between lux and foot-candles, and `--beam` is refused.
 - Light and percentages are printed to four significant digits, or as a whole number from 1,000 up to 10^15. A half rounds up, as it does for mireds. Below 0.0001 and from 10^15 up they have an exponent, so only a stack that passes no light shows 0%. A conversion that's too large or too small for a float is refused.

@@ -49,7 +49,21 @@ Which gels go on which lamp? Give a target and 1 to 12 lamps, most important fir
     1/8 CTO       4  roll
     1/2 CTO       1  roll
 
-A lamp that can't be matched along with those before it gets no gels. It's `out of stock` if more sheets would match it, and otherwise has `no match`. `plan` looks at every stack, so a list of 200 gels takes a second or two, and far longer with `--sheets 4`.
+A lamp that can't be matched along with those before it gets no gels. It's `out of stock` if more sheets would match it, and otherwise has `no match`.
+
+`plan` never settles for a worse plan to save time. These are the worst times and memory that were measured for twelve lamps, with the default options unless others are given. The 39 gels are the real list in test/real_list.sh.
+
+| Gels | Lamps and stocks | Time | Memory |
+|-|-|-:|-:|
+| 39 | That script's three sets of lamps, on over 75,000 stocks | 0.1 s | under 25 MB |
+| 39 | 10,000 random sets and stocks | 0.03 s | under 25 MB |
+| 39 | The slowest that a search over both found | 2.1 s | 2 MB |
+| 39 | The same, with `--sheets 4` | 8.4 s | 4 MB |
+| 200 | Random gels and stocks | 1.2 s | 21 MB |
+| 200 | The same, with `--sheets 4` | 60 s | 830 MB |
+| 200 | The same, with `--sheets 4 --within 50` | 130 s | 3 GB |
+
+Slower stocks may exist. The slow ones that were found are just enough or just short. On a long list, the time goes into looking at every stack.
 
 How much light is left? Give an amount in `lm`, `lux` or `fc`, and a distance in `m` or `ft`. Without `--beam`, the lamp shines in all directions.
 
@@ -95,7 +109,7 @@ The proofs are about the calculations. They start from the gels, stock and numbe
 - That a command answers whenever its calculation has a result, and that `through`, `light` and `plan` print what was calculated.
 - That `plan` always finds its plan, which is compared with trying every plan on generated lists. Its stops, its exit code and its table of sheets are only tested too.
 - That each line of a printed plan shows its own lamp's stack, or the right words for why it has none.
-- That twelve lamps take two seconds at most, with the default options and the sample's gels. The test has some of the hardest stocks that a search found, and none of those took over half a second.
+- That twelve lamps take two seconds at most, on some hard stocks of the sample's gels and about 190 stocks of the 39. Memory is only measured by hand.
 - Writing numbers and the names of stacks as text, and putting them in their tables. The output of `through`, `nearest`, `light` and `plan` is read back and checked on generated gel lists.
 - The conversions between lumens, lux and foot-candles of the bare lamp, which are done in floats.
 - The swatches' red, green and blue, which are within 1 in 255 of Planck's law at 14 temperatures from 1,000 to 20,000 K.
