@@ -1,5 +1,6 @@
 import printf
-import ./stack { Gel, Transmission, share_passed }
+import ./helpers { gel, thousandths }
+import ./stack { Transmission, share_passed }
 
 test "a shift has its sign" {
   expect [26, 0, -18].map(n => signed(n)) == ["+26", "0", "-18"]
@@ -11,7 +12,7 @@ test "a measurement keeps four digits, or all of its whole ones" {
 }
 
 fn share_of(transmissions: [Transmission]) -> Share {
-  share_passed(transmissions.map(transmission => Gel { name: "", shift: 0, transmission }))
+  share_passed(transmissions.map(transmission => gel("", 0, transmission)))
 }
 
 fn percent_of(transmissions: [Transmission]) -> Text { percent(share_of(transmissions)) }
@@ -68,6 +69,6 @@ test "stops are rounded from the exact light, even where floats can't tell" {
 type Thousandths = Int where 1 <= it <= 1_000
 
 test "stops agree with a logarithm" (drawn: [Thousandths; 2]) {
-  stacked = drawn.map(n => Transmission(stack.Fraction.units(n * 1_000_000_000_000_000)))
+  stacked = drawn.map(n => thousandths(n))
   expect stops_of(stacked) == (1e6 / F64(drawn[0] * drawn[1])).log2().to_fixed(1)
 }

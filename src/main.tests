@@ -4,6 +4,9 @@ import server/scenarios {
   CommandResult, check_all_or_nothing, check_concurrent, read_file, read_file_bytes, run_command,
   write_file,
 }
+import ./helpers {
+  Hundredths, KelvinNearRange, SmallShift, model_result, nearest_reciprocal, ppm_of, row_of,
+}
 
 const gels = """
   name,shift,transmission
@@ -519,10 +522,6 @@ test "no command prints a name's control characters" with scenarios {
   })
 }
 
-fn row_of(lamp: InRange, stacked: [Gel]) -> sheet.Row {
-  sheet.Row.of(lamp, stacked) else panic("out of range")
-}
-
 test "sheet saves a row for each lamp, in order" with scenarios {
   straw = Gel { name: "Straw, pale", shift: 26, transmission: 0.85 }
   expected = ppm_of([row_of(5_600, [straw, straw]), row_of(3_200, [])])
@@ -600,20 +599,13 @@ const stocked_gels = """
   """
 
 // A row of a plan's sheet, from the names of the sample's gels.
-fn named_row(name: Str, lamp: Kelvin, stacked: [Text]) -> sheet.Row {
+fn sample_row(name: Str, lamp: Kelvin, stacked: [Text]) -> sheet.Row {
   list = gel_list.parse(sample_gels, false) catch _ { panic("the sample is a gel list") }
-  sheet.Row.of(lamp, stacked.map(gel => list.find(gel) else panic("not in the sample")), name)
-    else panic("out of range")
+  row_of(lamp, stacked.map(gel => list.find(gel) else panic("not in the sample")), name)
 }
 
 fn unmatched_row(name: Str, lamp: Kelvin, outcome: plan.Outcome) -> sheet.Row {
   sheet.plan_rows([], [plan.Lamp { name, kelvin: lamp }], [outcome])[0]
-}
-
-fn ppm_of(rows: [sheet.Row]) -> List<u8> {
-  var file = List<u8>()
-  sheet.write_ppm(rows, part => file.extend(part))
-  file
 }
 
 test "plan saves a row for each lamp, and prints the plan" with scenarios {
@@ -630,8 +622,8 @@ test "plan saves a row for each lamp, and prints the plan" with scenarios {
       1/8 CTB        1     0
       """)
     expect read_file_bytes("set.ppm") == ppm_of([
-      named_row("key", 3_200, ["Full CTB"]),
-      named_row("fill", 4_300, ["1/4 CTB", "1/8 CTB"]),
+      sample_row("key", 3_200, ["Full CTB"]),
+      sample_row("fill", 4_300, ["1/4 CTB", "1/8 CTB"]),
     ])
   })
 }
@@ -652,9 +644,9 @@ test "plan replaces an old sheet, and labels a lamp with no name by its number" 
       1/2 CTO       1  roll
       """)
     expect read_file_bytes("set.ppm") == ppm_of([
-      named_row(window, 5_600, ["1/2 CTO", "1/8 CTO"]),
-      named_row("2", 3_200, []),
-      named_row("fill", 4_300, ["1/8 CTO", "1/8 CTO", "1/8 CTO"]),
+      sample_row(window, 5_600, ["1/2 CTO", "1/8 CTO"]),
+      sample_row("2", 3_200, []),
+      sample_row("fill", 4_300, ["1/8 CTO", "1/8 CTO", "1/8 CTO"]),
     ])
   })
 }
@@ -676,8 +668,8 @@ test "plan saves its sheet even if it leaves lamps unmatched" with scenarios {
         1/8 CTB        1     0
         """)
     expect read_file_bytes("set.ppm") == ppm_of([
-      named_row("key", 3_200, ["3/4 CTB", "1/8 CTB"]),
-      named_row("back", 3_200, ["Full CTB"]),
+      sample_row("key", 3_200, ["3/4 CTB", "1/8 CTB"]),
+      sample_row("back", 3_200, ["Full CTB"]),
       unmatched_row("side", 3_200, :out_of_stock),
       unmatched_row("candle", 1_200, :no_match),
     ])
@@ -707,7 +699,7 @@ test "plan takes --out among its other options" with scenarios {
       1/8 CTB       1  roll
       """)
     expect read_file_bytes("looks/day 2.ppm")
-      == ppm_of([named_row("key", 3_200, ["1/2 CTB"]), named_row("tube", 4_100, ["1/8 CTB"])])
+      == ppm_of([sample_row("key", 3_200, ["1/2 CTB"]), sample_row("tube", 4_100, ["1/8 CTB"])])
   })
 }
 
@@ -749,10 +741,10 @@ test "a lamp that's out of range costs neither the plan nor its sheet" with scen
         1/2 CTO       1  roll
         """)
     expect read_file_bytes("set.ppm") == ppm_of([
-      named_row("sky", 25_000, ["1/2 CTO", "1/8 CTO"]),
+      sample_row("sky", 25_000, ["1/2 CTO", "1/8 CTO"]),
       unmatched_row("ember", 900, :no_match),
       unmatched_row("3", 100, :no_match),
-      named_row("key", 3_200, ["3/4 CTB", "1/8 CTB"]),
+      sample_row("key", 3_200, ["3/4 CTB", "1/8 CTB"]),
     ])
   })
 }
@@ -779,9 +771,9 @@ test "lamps whose names can't be drawn are numbered, and listed" with scenarios 
       1/8 CTB       3  roll
       """)
     expect read_file_bytes("set.ppm") == ppm_of([
-      named_row("Nia's", 4_300, ["1/4 CTB", "1/8 CTB"]),
-      named_row("2: ????", 3_200, ["3/4 CTB", "1/8 CTB"]),
-      named_row("3: ????", 3_200, ["3/4 CTB", "1/8 CTB"]),
+      sample_row("Nia's", 4_300, ["1/4 CTB", "1/8 CTB"]),
+      sample_row("2: ????", 3_200, ["3/4 CTB", "1/8 CTB"]),
+      sample_row("3: ????", 3_200, ["3/4 CTB", "1/8 CTB"]),
     ])
   })
 }
@@ -824,7 +816,7 @@ test "each name on a sheet is drawn in full, or else listed, with its number if 
   var rows = List<sheet.Row>(), lamp_warnings = ""
   for at, name in lamps {
     number = if is_lost(name) { "{at + 1}: " } else { "" }
-    rows.push(sheet.Row.of(3_200, [gel], number + as_drawn(name)) else panic("out of range"))
+    rows.push(row_of(3_200, [gel], number + as_drawn(name)))
     if is_lost(name) {
       lamp_warnings += lost_name_warning("lamp {at + 1}, \"{typed(name)}\"")
     }
@@ -883,9 +875,6 @@ test "two plans that are saved to one file at once aren't mixed" with scenarios 
 }
 
 // The tests below draw a gel list, and check what's printed with arithmetic of their own.
-type SmallShift = Int where -300 <= it <= 300
-type Hundredths = Int where 0 <= it <= 100
-type Lamp = Int where 800 <= it <= 30_000
 type Drawn = [(SmallShift, Hundredths); 3]
 
 const names = ["A", "B", "C"]
@@ -897,15 +886,6 @@ fn with_drawn_gels(drawn: Drawn, scene: fn()) {
   }
 
   scenarios.run(main, autostart: false, files: [("gels.csv", list)], scene)
-}
-
-fn nearest_reciprocal(n: Int) -> Int { (2_000_000 + n) / (2 * n) }
-
-fn plain_result(lamp: Int, shift: Int) -> Int? {
-  mireds = nearest_reciprocal(lamp) + shift
-  if mireds <= 0 { return none }
-  kelvin = if shift == 0 { lamp } else { nearest_reciprocal(mireds) }
-  if 1_000 <= kelvin <= 20_000 { kelvin } else { none }
 }
 
 // Every total that a stack can have, out to far beyond any that's in range.
@@ -957,11 +937,11 @@ fn shows_light(cell: Str, bare: F64, drawn: Drawn, sheets: [Int]) -> Bool {
 
 test "each row of nearest is true of the stack that it names, and the last is nearest" (
   drawn: Drawn,
-  lamp: Lamp,
+  lamp: KelvinNearRange,
   target: InRange,
 ) with scenarios {
   wanted = nearest_reciprocal(target) - nearest_reciprocal(lamp)
-  in_range = plain_totals(drawn).filter(total => plain_result(lamp, total) is not none)
+  in_range = plain_totals(drawn).filter(total => model_result(lamp, total) is not none)
   least_miss = in_range.map(total => (total - wanted).abs()).min()
   with_drawn_gels(drawn, () => {
     answer = run_command("nearest {lamp} {target}")
@@ -976,7 +956,7 @@ test "each row of nearest is true of the stack that it names, and the last is ne
       sheets = sheets_named(row[5])
       shift = sheets.sum(sheet => drawn[sheet].0)
       expect row[..4].map(cell => number_in(cell))
-        == [sheets.size, plain_result(lamp, shift) else 0, shift, shift - wanted]
+        == [sheets.size, model_result(lamp, shift) else 0, shift, shift - wanted]
       expect shows_light(row[4], 100, drawn, sheets)
       if at > 0 {
         expect number_in(rows[at - 1][0]) < sheets.size
@@ -993,14 +973,14 @@ type Sheets = List<Sheet> where 1 <= it.size <= 6
 
 test "through prints each gel's own line, and their result" (
   drawn: Drawn,
-  lamp: Lamp,
+  lamp: KelvinNearRange,
   stacked: Sheets,
 ) with scenarios {
   sheets = stacked.map(at => Int(at))
   shift = sheets.sum(at => drawn[at].0)
   with_drawn_gels(drawn, () => {
     answer = run_command("through {lamp} {sheets.map(at => names[at]).join(" ")}")
-    expected = plain_result(lamp, shift)
+    expected = model_result(lamp, shift)
     expect answer.exit_code == if expected is none { 1 } else { 0 }
     if expected is none { return }
 
@@ -1107,8 +1087,7 @@ test "a plan is the same with a sheet, and the sheet shows what's printed" (
       if cells[6] == "out of stock" { return unmatched_row(name, lamp, :out_of_stock) }
       if cells[6] == "no match" { return unmatched_row(name, lamp, :no_match) }
 
-      sheet.Row.of(lamp, sheets_named(cells[6]).map(at => listed[at]), name)
-        else panic("out of range")
+      row_of(lamp, sheets_named(cells[6]).map(at => listed[at]), name)
     })
 
     expect read_file_bytes("s.ppm") == ppm_of(rows)

@@ -1,8 +1,4 @@
-import ./stack { Shift, Transmission }
-
-fn gel(name: Str, shift: Shift, transmission: Transmission = 0.5) -> Gel {
-  Gel { name, shift, transmission }
-}
+import ./helpers { gel }
 
 fn names(gels: [Gel], lamp: Kelvin, goal: Goal) -> List<Text> {
   best_stacks(gels, lamp, goal).map(picks => picks.map(at => gels[at].name).join(""))

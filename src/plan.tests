@@ -1,40 +1,36 @@
+import ./helpers { gel, model_result, nearest_reciprocal, thousandths }
 import ./matching { Thickness, Tolerance }
-import ./stack { Fraction, Shift, Transmission }
-
-fn gel(shift: Shift, transmission: Transmission) -> Gel { Gel { name: "", shift, transmission } }
 
 // 5,000 K needs a shift of 50 to reach this, and 4,444 K needs 25.
 const goal = Goal { target: 4_000, within: 0, sheets: 3 }
 
 test "a lamp gives up its best stack if a later one needs it" {
-  gels = [gel(25, 0.9), gel(50, 0.5)]
+  gels = [gel("", 25, 0.9), gel("", 50, 0.5)]
   expect make(gels, [2, 1], [5_000], goal) == Plan { outcomes: [:matched([0, 0])], left: [0, 1] }
   expect make(gels, [2, 1], [5_000, 4_444], goal)
     == Plan { outcomes: [:matched([1]), :matched([0])], left: [1, 0] }
 }
 
 test "a lamp is never left out for the sake of later ones" {
-  expect make([gel(25, 0.9)], [2], [5_000, 4_444, 4_444], goal).outcomes
+  expect make([gel("", 25, 0.9)], [2], [5_000, 4_444, 4_444], goal).outcomes
     == [:matched([0, 0]), :out_of_stock, :out_of_stock]
 }
 
 test "an unmatched lamp takes nothing from those after it" {
-  expect make([gel(25, 0.9)], [1], [5_000, 9_000, 4_444, 4_000], goal)
+  expect make([gel("", 25, 0.9)], [1], [5_000, 9_000, 4_444, 4_000], goal)
     == Plan { outcomes: [:out_of_stock, :no_match, :matched([0]), :matched([])], left: [0] }
 }
 
 test "a roll never runs out" {
-  expect make([gel(25, 0.9)], [none], List.filled(12, Kelvin(5_000)), goal)
+  expect make([gel("", 25, 0.9)], [none], List.filled(12, Kelvin(5_000)), goal)
     == Plan { outcomes: List.filled(12, Outcome.matched([0, 0])), left: [none] }
 }
 
-// The slow model follows the ticket's words, and tries every plan. It counts a stack's sheets of
+// The slow model follows the rules in NOTES.md, and tries every plan. It counts a stack's sheets of
 // each gel, and its transmissions are in tenths.
 data ModelGel { shift: Int, tenths: Int, stock: Int? }
 
 type Counts = List<Int>
-
-fn nearest_reciprocal(n: Int) -> Int { (2_000_000 + n) / (2 * n) }
 
 fn every_stack(gel_count: Int, sheets: Int) -> List<Counts> {
   if gel_count == 0 { return [[]] }
@@ -52,12 +48,9 @@ fn model_rank(counts: Counts, gels: [ModelGel], lamp: Int, wanted: Goal) -> List
     light *= gels[at].tenths.pow(count)
   }
 
-  mireds = nearest_reciprocal(lamp) + shift
-  distance = (mireds - nearest_reciprocal(wanted.target)).abs()
-  if mireds <= 0 or light == 0 or distance > wanted.within { return none }
+  distance = (nearest_reciprocal(lamp) + shift - nearest_reciprocal(wanted.target)).abs()
+  if light == 0 or distance > wanted.within or model_result(lamp, shift) is none { return none }
 
-  kelvin = if shift == 0 { lamp } else { nearest_reciprocal(mireds) }
-  if not (1_000 <= kelvin <= 20_000) { return none }
   [-light, counts.sum(), distance] + counts.map(count => -count)
 }
 
@@ -118,7 +111,7 @@ fn model_plan(gels: [ModelGel], lamps: [Kelvin], wanted: Goal) -> Plan {
 }
 
 fn expect_as_modeled(drawn: [ModelGel], lamps: [Kelvin], wanted: Goal) {
-  gels = drawn.map(one => gel(one.shift, Fraction.units(one.tenths * 100_000_000_000_000_000)))
+  gels = drawn.map(one => gel("", one.shift, thousandths(100 * one.tenths)))
   sheets = drawn.map(one => one.stock.map(count => stock.Sheets(count)))
   expect make(gels, sheets, lamps, wanted) == model_plan(drawn, lamps, wanted)
 }

@@ -1,8 +1,5 @@
-import ./stack { Shift, Transmission, kelvin_through, total_shift }
-
-fn gel(name: Str, shift: Shift, transmission: Transmission = 0.5) -> Gel {
-  Gel { name, shift, transmission }
-}
+import ./helpers { Hundredths, KelvinNearRange, SmallShift, gel, thousandths }
+import ./stack { kelvin_through, total_shift }
 
 fn summary(matches: [Match]) -> List<Text> {
   matches.map(found => "{found.stack.map(each => each.name).join("")} {found.miss}")
@@ -57,14 +54,7 @@ test "a tie goes to more light, even when there's too little of it for a float" 
   expect found.stack == List.filled(50, brighter)
 }
 
-type SmallShift = Int where -300 <= it <= 300
 type Thousandths = Int where 0 <= it <= 1_000
-type Lamp = Int where 800 <= it <= 30_000
-
-fn gel_of(shift: Shift, thousandths: Thousandths) -> Gel {
-  units = thousandths * 1_000_000_000_000_000
-  gel("", shift, Transmission.of(stack.Fraction.units(units)) else panic("at most 1"))
-}
 
 // Exact for the twelve sheets that `small_stacks` can have. It only compares equally thick stacks.
 fn plain_light(stack: [Gel]) -> i128 {
@@ -85,21 +75,20 @@ fn small_stacks(gels: [Gel]) -> List<List<Gel>> {
 
 test "no small stack beats the matches" (
   drawn: [(SmallShift, Thousandths); 3],
-  lamp: Lamp,
+  lamp: KelvinNearRange,
   target: InRange,
 ) {
-  expect_best(drawn.map(((shift, light)) => gel_of(shift, light)), lamp, target)
+  expect_best(drawn.map(((shift, light)) => gel("", shift, thousandths(light))), lamp, target)
 }
 
 type Step = Int where -4 <= it <= 6
-type Hundredths = Int where 0 <= it <= 100
 
 // Shifts that are drawn freely seldom tie. These often do, on one side of the target and on both.
 test "no small stack beats the matches, when many are equally near" (
   drawn: [(Step, Hundredths); 3],
   steps: Step,
 ) {
-  gels = drawn.map(((step, light)) => gel_of(10 * step, 10 * light))
+  gels = drawn.map(((step, light)) => gel("", 10 * step, thousandths(10 * light)))
   for mireds in [300 + 20 * steps, 305 + 20 * steps] {
     expect_best(gels, 3_333, 1_000_000 / mireds)
   }

@@ -1,6 +1,6 @@
-const full_blue = Gel { name: "Full CTB", shift: -137, transmission: 0.34 }
+import ./helpers { Hundredths, gel, model_result, nearest_reciprocal, ppm_of, row_of, thousandths }
 
-fn row_of(lamp: InRange, gels: [Gel]) -> Row { Row.of(lamp, gels) else panic("out of range") }
+const full_blue = Gel { name: "Full CTB", shift: -137, transmission: 0.34 }
 
 fn color_at(picture: Picture, x: Int, y: Int) -> List<u8> {
   picture.bytes[3 * (y * width + x)..][..3]
@@ -44,10 +44,8 @@ test "the file has the size that its header gives" (
   share: stack.Transmission,
 ) {
   rows = [row_of(lamp, [Gel { name, shift: 0, transmission: share }]), row_of(lamp, [])]
-  var file = List<u8>()
-  write_ppm(rows, part => file.extend(part))
   height = rows.sum(row => draw_row(row).bytes.size) / (3 * 768)
-  expect file.strip_prefix("P6\n768 {height}\n255\n")?.size == 3 * 768 * height
+  expect ppm_of(rows).strip_prefix("P6\n768 {height}\n255\n")?.size == 3 * 768 * height
 }
 
 // A black body's sRGB at full brightness, with none of this program's code or formulas. Planck's
@@ -74,8 +72,7 @@ const black_body: [(InRange, [Int; 3])] = [
 data Saved { pixels: List<u8> }
 
 fn saved(rows: [Row]) -> Saved {
-  var file = List<u8>()
-  write_ppm(rows, part => file.extend(part))
+  file = ppm_of(rows)
   (_, some(pixels)) = file.cut_bytes("\n255\n") else panic("a PPM file has a header")
   Saved { pixels }
 }
@@ -165,11 +162,9 @@ test "each swatch is labeled with its title, its temperature and its own gels" {
   expect sheet.labels(384, third, 2) == ["AFTER", "1,000 K", "NO GELS", "0 MIREDS, PASSES 100%"]
 }
 
-fn named_row(name: Str, gels: [Gel]) -> Row { Row.of(3_200, gels, name) else panic("out of range") }
-
 test "a lamp's name wraps, and its row fits the longer caption" {
-  long_name = named_row("The big window behind the sofa, {"x".repeat(30)}", [full_blue])
-  long_stack = named_row("Key", [Gel { ..full_blue, name: "y".repeat(30) }])
+  long_name = row_of(3_200, [full_blue], "The big window behind the sofa, {"x".repeat(30)}")
+  long_stack = row_of(3_200, [Gel { ..full_blue, name: "y".repeat(30) }], "Key")
   sheet = saved([long_name, long_stack])
   expect sheet.labels(16, 16, 4)[2..] == ["THE BIG WINDOW BEHIND THE", "SOFA,", "X".repeat(29), "X"]
   expect sheet.labels(384, 16, 4)[2..] == ["FULL CTB", "-137 MIREDS, PASSES 34%", "", ""]
@@ -181,7 +176,8 @@ test "a lamp's name wraps, and its row fits the longer caption" {
 }
 
 test "any name changes nothing but the caption below the before swatch" (name: Text) {
-  (named, bare) = (saved([named_row(name, [full_blue])]), saved([row_of(3_200, [full_blue])]))
+  named = saved([row_of(3_200, [full_blue], name)])
+  bare = saved([row_of(3_200, [full_blue])])
   for y in 0..236 {
     first = 3 * (768 * y + if y < 184 { 0 } else { 384 })
     end = 3 * 768 * (y + 1)
@@ -192,25 +188,19 @@ test "any name changes nothing but the caption below the before swatch" (name: T
 type Mireds = Int where 50 <= it <= 1_000
 
 test "any two temperatures can be read off their swatches" (lamp: InRange, mireds: Mireds) {
-  shift = mireds - (2_000_000 + lamp) / (2 * lamp)
-  after = if shift == 0 { lamp } else { (2_000_000 + mireds) / (2 * mireds) }
+  shift = mireds - nearest_reciprocal(lamp)
+  after = model_result(lamp, shift) else panic("these mireds are in range")
   sheet = saved([row_of(lamp, [Gel { name: "G", shift, transmission: 1 }])])
   expect sheet.labels(16, 16, 0) == ["BEFORE", "{lamp / 1_000},{(lamp % 1_000).zero_pad(3)} K"]
   expect sheet.labels(384, 16, 0) == ["AFTER", "{after / 1_000},{(after % 1_000).zero_pad(3)} K"]
-}
-
-type Hundredths = Int where 0 <= it <= 100
-
-fn passing(hundredths: Hundredths) -> Gel {
-  transmission = stack.Transmission.of(stack.Fraction.units(hundredths * 10_000_000_000_000_000))
-  Gel { name: "G", shift: 0, transmission: transmission else panic("at most 1") }
 }
 
 test "the left bar is full, and the right one is lit by the gels' product" (
   first: Hundredths,
   second: Hundredths,
 ) {
-  sheet = saved([row_of(3_200, [passing(first), passing(second)])])
+  gels = [first, second].map(light => gel("G", 0, thousandths(10 * light)))
+  sheet = saved([row_of(3_200, gels)])
   lit = (336 * first * second + 5_000) / 10_000
   for x in 0..336 {
     expect sheet.at(32 + x, 170)[0] == 0xdd
