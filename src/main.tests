@@ -8,7 +8,7 @@ import ./helpers {
   Hundredths, KelvinNearRange, SmallShift, model_result, nearest_reciprocal, ppm_of, row_of,
 }
 
-const gels = """
+const five_gels = """
   name,shift,transmission
   Full CTB,-137,0.34
   1/4 CTB,-35,0.69
@@ -16,97 +16,6 @@ const gels = """
   Full CTO,+159,0.55
   ND,0,0.5
   """
-
-fn with_gels(scene: fn()) {
-  scenarios.run(main, autostart: false, files: [("gels.csv", gels)], scene)
-}
-
-fn printed(lines: Str) -> CommandResult { CommandResult { stdout: "{lines}\n" } }
-
-fn failed(exit_code: u8, message: Str) -> CommandResult {
-  CommandResult { exit_code, stderr: "mired: {message}\n" }
-}
-
-test "list prints the gels" with scenarios {
-  with_gels(() => {
-    expect run_command("list") == printed("""
-      Gel       Shift  Passes
-      Full CTB   -137     34%
-      1/4 CTB     -35     69%
-      1/8 CTO     +26     85%
-      Full CTO   +159     55%
-      ND            0     50%
-      """)
-  })
-}
-
-test "a missing or faulty gel list is reported" with scenarios {
-  with_gels(() => {
-    expect run_command("list --gels mine.csv")
-      == failed(2, `can't read the gel list: "mine.csv": no such file or folder`)
-
-    write_file("mine.csv", "name,shift,transmission\nHalf,1.5,1\n")
-    expect run_command("list --gels mine.csv") == failed(
-      2,
-      "line 2 of the gel list: the shift has to be whole mireds, within a million of 0",
-    )
-  })
-}
-
-test "through shows the sum and its result" with scenarios {
-  with_gels(() => {
-    expect run_command("through 3200K 'full ctb' '1/8 CTO' ND") == printed("""
-                   Kelvin  Mireds  Passes
-      Lamp        3,200 K     313
-        Full CTB             -137     34%
-        1/8 CTO               +26     85%
-        ND                      0     50%
-      Result      4,950 K     202  14.45%
-      """)
-  })
-}
-
-test "through refuses a result that's out of range" with scenarios {
-  with_gels(() => {
-    expect run_command("through 3200 'Full CTB' 'Full CTB'")
-      == failed(1, "3,200 K shifted by -274 mireds is outside 1,000 K to 20,000 K")
-    expect run_command("through 1100 'Full CTO'")
-      == failed(1, "1,100 K shifted by +159 mireds is outside 1,000 K to 20,000 K")
-  })
-}
-
-test "through reports an unknown gel or a bad temperature" with scenarios {
-  with_gels(() => {
-    expect run_command("through 3200 Full CTB") == failed(2, `"Full" isn't in the gel list`)
-    expect run_command("through 0 ND") == refused_as_watts("0")
-    expect run_command("through 3200.5 ND")
-      == failed(2, `"3200.5" isn't a temperature in whole kelvin, such as 3200`)
-  })
-}
-
-test "nearest shows each stack that comes nearer than a thinner one" with scenarios {
-  with_gels(() => {
-    write_file("two.csv", "name,shift,transmission\nWarm,40,0.5\nCool,-15,0.8\n")
-    expect run_command("nearest 5000 4000 -g two.csv") == printed("""
-      5,000 K to 4,000 K takes a shift of +50 mireds. The last stack is nearest.
-      Sheets   Result  Shift  Miss  Passes  Stack
-           0  5,000 K      0   -50    100%  no gels
-           1  4,167 K    +40   -10     50%  Warm
-           4  4,000 K    +50     0     16%  2 x Warm, 2 x Cool
-      """)
-  })
-}
-
-test "nearest refuses a target, or a best result, that's out of range" with scenarios {
-  with_gels(() => {
-    expect run_command("nearest 3200 20001")
-      == failed(1, "the target of 20,001 K is outside 1,000 K to 20,000 K")
-
-    write_file("cool.csv", "name,shift,transmission\nCool,-15,0.8\n")
-    expect run_command("nearest 25000 5600 -g cool.csv")
-      == failed(1, "25,000 K through any of these gels is outside 1,000 K to 20,000 K")
-  })
-}
 
 const sample_gels = """
   name,shift,transmission
@@ -124,14 +33,118 @@ const sample_gels = """
   ND 0.6,0,0.25
   """
 
-fn with_list(list: Str, scene: fn()) {
+const stocked_gels = """
+  name,shift,transmission,stock
+  Full CTB,-137,0.34,1
+  3/4 CTB,-112,0.45,1
+  1/2 CTB,-78,0.55,0
+  1/4 CTB,-35,0.69,
+  1/8 CTB,-18,0.81,1
+  1/8 CTO,+26,0.85,2
+  1/4 CTO,+64,0.79,0
+  1/2 CTO,+109,0.71,1
+  3/4 CTO,+124,0.61,0
+  Full CTO,+159,0.55,0
+  ND 0.3,0,0.5,
+  ND 0.6,0,0.25,
+  """
+
+// Runs the scene on a machine that has the program, and this list in gels.csv.
+fn with_gels(list: Str, scene: fn()) {
   scenarios.run(main, autostart: false, files: [("gels.csv", list)], scene)
+}
+
+fn printed(lines: Str) -> CommandResult { CommandResult { stdout: "{lines}\n" } }
+
+fn failed(exit_code: u8, message: Str) -> CommandResult {
+  CommandResult { exit_code, stderr: "mired: {message}\n" }
+}
+
+test "list prints the gels" with scenarios {
+  with_gels(five_gels, () => {
+    expect run_command("list") == printed("""
+      Gel       Shift  Passes
+      Full CTB   -137     34%
+      1/4 CTB     -35     69%
+      1/8 CTO     +26     85%
+      Full CTO   +159     55%
+      ND            0     50%
+      """)
+  })
+}
+
+test "a missing or faulty gel list is reported" with scenarios {
+  with_gels(five_gels, () => {
+    expect run_command("list --gels mine.csv")
+      == failed(2, `can't read the gel list: "mine.csv": no such file or folder`)
+
+    write_file("mine.csv", "name,shift,transmission\nHalf,1.5,1\n")
+    expect run_command("list --gels mine.csv") == failed(
+      2,
+      "line 2 of the gel list: the shift has to be whole mireds, within a million of 0",
+    )
+  })
+}
+
+test "through shows the sum and its result" with scenarios {
+  with_gels(five_gels, () => {
+    expect run_command("through 3200K 'full ctb' '1/8 CTO' ND") == printed("""
+                   Kelvin  Mireds  Passes
+      Lamp        3,200 K     313
+        Full CTB             -137     34%
+        1/8 CTO               +26     85%
+        ND                      0     50%
+      Result      4,950 K     202  14.45%
+      """)
+  })
+}
+
+test "through refuses a result that's out of range" with scenarios {
+  with_gels(five_gels, () => {
+    expect run_command("through 3200 'Full CTB' 'Full CTB'")
+      == failed(1, "3,200 K shifted by -274 mireds is outside 1,000 K to 20,000 K")
+    expect run_command("through 1100 'Full CTO'")
+      == failed(1, "1,100 K shifted by +159 mireds is outside 1,000 K to 20,000 K")
+  })
+}
+
+test "through reports an unknown gel or a bad temperature" with scenarios {
+  with_gels(five_gels, () => {
+    expect run_command("through 3200 Full CTB") == failed(2, `"Full" isn't in the gel list`)
+    expect run_command("through 0 ND") == refused_as_watts("0")
+    expect run_command("through 3200.5 ND")
+      == failed(2, `"3200.5" isn't a temperature in whole kelvin, such as 3200`)
+  })
+}
+
+test "nearest shows each stack that comes nearer than a thinner one" with scenarios {
+  with_gels(five_gels, () => {
+    write_file("two.csv", "name,shift,transmission\nWarm,40,0.5\nCool,-15,0.8\n")
+    expect run_command("nearest 5000 4000 -g two.csv") == printed("""
+      5,000 K to 4,000 K takes a shift of +50 mireds. The last stack is nearest.
+      Sheets   Result  Shift  Miss  Passes  Stack
+           0  5,000 K      0   -50    100%  no gels
+           1  4,167 K    +40   -10     50%  Warm
+           4  4,000 K    +50     0     16%  2 x Warm, 2 x Cool
+      """)
+  })
+}
+
+test "nearest refuses a target, or a best result, that's out of range" with scenarios {
+  with_gels(five_gels, () => {
+    expect run_command("nearest 3200 20001")
+      == failed(1, "the target of 20,001 K is outside 1,000 K to 20,000 K")
+
+    write_file("cool.csv", "name,shift,transmission\nCool,-15,0.8\n")
+    expect run_command("nearest 25000 5600 -g cool.csv")
+      == failed(1, "25,000 K through any of these gels is outside 1,000 K to 20,000 K")
+  })
 }
 
 fn partly_planned(lines: Str) -> CommandResult { CommandResult { ..printed(lines), exit_code: 4 } }
 
 test "plan gives each lamp its brightest stack that's near enough" with scenarios {
-  with_list(sample_gels, () => {
+  with_gels(sample_gels, () => {
     expect run_command("plan 3200 window=5600 fill=4300K 3200") == printed("""
       Target 3,200 K, miss at most 5, sheets at most 3.
       Lamp       Bare   Result  Miss  Passes  Stops  Stack
@@ -156,7 +169,7 @@ test "plan dims a lamp whose best stack a later one needs" with scenarios {
     1/8 CTB,-18,0.81,1
     """
 
-  with_list(list, () => {
+  with_gels(list, () => {
     expect run_command("plan 5600 key=3200 fill=4300") == printed("""
       Target 5,600 K, miss at most 5, sheets at most 3.
       Lamp     Bare   Result  Miss  Passes  Stops  Stack
@@ -181,7 +194,7 @@ test "plan says why a lamp is unmatched, and exits with 4" with scenarios {
     1/8 CTB,-18,0.81,0
     """
 
-  with_list(list, () => {
+  with_gels(list, () => {
     expect run_command("plan 5600 key=3200 back=3200 sky=9000 side=3900") == partly_planned("""
       Target 5,600 K, miss at most 5, sheets at most 3.
       Lamp     Bare   Result  Miss  Passes  Stops  Stack
@@ -198,7 +211,7 @@ test "plan says why a lamp is unmatched, and exits with 4" with scenarios {
 }
 
 test "plan takes a tolerance and a limit on sheets" with scenarios {
-  with_list(sample_gels, () => {
+  with_gels(sample_gels, () => {
     expect run_command("plan 3200 5600 4300 3000 --within 0 --sheets 4") == partly_planned("""
       Target 3,200 K, miss at most 0, sheets at most 4.
       Lamp     Bare   Result  Miss  Passes  Stops  Stack
@@ -227,7 +240,7 @@ test "plan breaks ties, and uses no gel that passes no light" with scenarios {
     Amber,+49,0.64,1
     """
 
-  with_list(list, () => {
+  with_gels(list, () => {
     expect run_command("plan 4000 5000 5000 5000 5000") == printed("""
       Target 4,000 K, miss at most 5, sheets at most 3.
       Lamp     Bare   Result  Miss  Passes  Stops  Stack
@@ -252,7 +265,7 @@ test "plan takes lamps that are out of range, but gives no such result" with sce
     1/8 CTO,+26,0.85
     """
 
-  with_list(list, () => {
+  with_gels(list, () => {
     expect run_command("plan 20000 sky=25000 haze=20100 20000 void=100000 --within 10 --sheets 1")
       == partly_planned("""
         Target 20,000 K, miss at most 10, sheets at most 1.
@@ -270,7 +283,7 @@ test "plan takes lamps that are out of range, but gives no such result" with sce
 
 test "only plan refuses a faulty stock" with scenarios {
   list = "name,shift,transmission,stock\nFull CTB,-137,0.34,2\n1/8 CTO,+26,0.85,plenty\n"
-  with_list(list, () => {
+  with_gels(list, () => {
     expect run_command("plan 5600 3200") == failed(
       2,
       "line 3 of the gel list: the stock has to be whole sheets from 0, or blank for a roll",
@@ -295,7 +308,7 @@ fn no_stock_warning(quoted_headings: Str) -> Text {
 }
 
 test "plan warns of a stock that's under another heading" with scenarios {
-  with_list("name,shift,transmission,in stock\nFull CTB,-137,0.34,1\n", () => {
+  with_gels("name,shift,transmission,in stock\nFull CTB,-137,0.34,1\n", () => {
     plan_of_rolls = printed("""
       Target 5,600 K, miss at most 5, sheets at most 3.
       Lamp     Bare   Result  Miss  Passes  Stops  Stack
@@ -311,21 +324,21 @@ test "plan warns of a stock that's under another heading" with scenarios {
 }
 
 // `quoted` is how a warning shows the heading, if it does.
-table Column | heading: Str      | quoted: Str? {
-  stock      | " STOCK"          | none
-  untitled   | ""                | none
-  blank      | " \u{a0}"         | none
-  stocks     | "Stocks "         | `"Stocks"`
-  russian    | "запас"           | `"запас"`
-  comma      | `"sheets, whole"` | `"sheets, whole"`
-  two_lines  | "\"on\nhand\""    | `"on\x0ahand"`
+table ExtraColumn | heading: Str      | quoted: Str? {
+  stock           | " STOCK"          | none
+  untitled        | ""                | none
+  blank           | " \u{a0}"         | none
+  stocks          | "Stocks "         | `"Stocks"`
+  russian         | "запас"           | `"запас"`
+  comma           | `"sheets, whole"` | `"sheets, whole"`
+  two_lines       | "\"on\nhand\""    | `"on\x0ahand"`
 }
 
-type Columns = List<Column> where it.size <= 4
+type ExtraColumns = List<ExtraColumn> where it.size <= 4
 
-test "plan reads the stock, or else names every column that it could be in" (drawn: Columns)
+test "plan reads the stock, or else names every column that it could be in" (drawn: ExtraColumns)
     with scenarios {
-  var columns = List<Column>()
+  var columns = List<ExtraColumn>()
   for column in drawn {
     if column is not :stock or not columns.has(:stock) { columns.push(column) }
   }
@@ -335,7 +348,7 @@ test "plan reads the stock, or else names every column that it could be in" (dra
   list = "{columns.map(column => "{column.heading},").join("")}Name,shift,transmission\n"
     + "{"1,".repeat(columns.size)}CTB,-137,0.34\n"
 
-  with_list(list, () => {
+  with_gels(list, () => {
     planned = run_command("plan 5600 3200 3200")
     expect planned.exit_code == if has_stock { 4 } else { 0 }
     expect planned.stderr == if has_stock or ignored == "" { "" } else { no_stock_warning(ignored) }
@@ -347,7 +360,7 @@ test "plan reads the stock, or else names every column that it could be in" (dra
 }
 
 test "a plan that uses no gels has no second table" with scenarios {
-  with_gels(() => {
+  with_gels(five_gels, () => {
     expect run_command("plan 3200 a=b=3200 5600 --within 50 --sheets 0") == partly_planned("""
       Target 3,200 K, miss at most 50, sheets at most 0.
       Lamp     Bare   Result  Miss  Passes  Stops  Stack
@@ -358,13 +371,13 @@ test "a plan that uses no gels has no second table" with scenarios {
 }
 
 test "plan names equally strong gels in the list's order" with scenarios {
-  with_list("name,shift,transmission,stock\nc,7,1,1\nb,100,1,1\na,100,1,1\n", () => {
+  with_gels("name,shift,transmission,stock\nc,7,1,1\nb,100,1,1\na,100,1,1\n", () => {
     expect run_command("plan 2457 5000").stdout.contains("  b, a, c\n")
   })
 }
 
 test "plan refuses what it can't read, before a target that's out of range" with scenarios {
-  with_gels(() => {
+  with_gels(five_gels, () => {
     expect run_command("plan 999 3200")
       == failed(1, "the target of 999 K is outside 1,000 K to 20,000 K")
     expect run_command("plan 999 =3200") == failed(2, `"=3200" has no name before its =`)
@@ -382,7 +395,7 @@ test "plan refuses what it can't read, before a target that's out of range" with
 }
 
 test "a lamp is never taken for an option, nor a mistyped option for a lamp" with scenarios {
-  with_gels(() => {
+  with_gels(five_gels, () => {
     expect run_command("plan 3200 3200 -green=3200 --gels gels.csv").exit_code == 2
     expect run_command("plan 3200 3200 --sheet=2") == failed(2, "unknown option --sheet")
     expect run_command("plan 3200 --sheet=2 -- 3200") == failed(2, "unknown option --sheet")
@@ -400,7 +413,7 @@ fn refused_as_watts(typed: Str) -> CommandResult {
 }
 
 test "a lamp's watts aren't taken as kelvin, and nor is a guess at an option" with scenarios {
-  with_list(sample_gels, () => {
+  with_gels(sample_gels, () => {
     expect run_command("plan 5600 3200 -w=3") == refused_as_watts("-w=3")
     expect run_command("nearest 2K 5600") == refused_as_watts("2K")
     expect run_command("through 2.5K") == refused_as_watts("2.5K")
@@ -422,7 +435,7 @@ test "every command refuses a lamp just when it's below 100 K, whatever its gels
 
   // This gel brings the lamp to 5,000 K.
   shift = 200 - nearest_reciprocal(max(kelvin, 1))
-  with_list("name,shift,transmission\nFix,{shift},0.5\n", () => {
+  with_gels("name,shift,transmission\nFix,{shift},0.5\n", () => {
     commands: [(Text, Text, u8)] = [
       ("through {lamp} Fix", lamp, 0),
       ("nearest {lamp} 5000", lamp, 0),
@@ -445,7 +458,7 @@ test "every command refuses a lamp just when it's below 100 K, whatever its gels
 }
 
 test "light counts what the gels take away" with scenarios {
-  with_gels(() => {
+  with_gels(five_gels, () => {
     expect run_command("light 5000lm ND 'Full CTB' ND --distance 10ft --beam 120") == printed("""
       At 3.048 m, in a beam of 120 degrees.
       The gels (2 x ND, Full CTB) pass 8.5% of the light.
@@ -458,7 +471,7 @@ test "light counts what the gels take away" with scenarios {
 }
 
 test "light needs no gel list, and says what it assumed or left out" with scenarios {
-  with_gels(() => {
+  with_gels(five_gels, () => {
     expect run_command("light 100fc -g missing.csv") == printed("""
       Give a --distance to convert between lumens and lux.
                     Bare
@@ -476,7 +489,7 @@ test "light needs no gel list, and says what it assumed or left out" with scenar
 }
 
 test "light reports numbers that it can't use" with scenarios {
-  with_gels(() => {
+  with_gels(five_gels, () => {
     expect run_command("light 5000")
       == failed(2, `"5000" isn't an amount of light, such as 5000lm, 800lux or 75fc`)
     expect run_command("light 1lm -d 0m")
@@ -493,9 +506,7 @@ test "light reports numbers that it can't use" with scenarios {
 
 test "a gel whose name starts with a dash is counted or refused, and never dropped" with scenarios {
   command = each("light 100lux", "through 3200")
-  with_gels(() => {
-    write_file("gels.csv", "name,shift,transmission\n-green,0,0.5\n-1/2 G,0,0.5\n-Red,0,0.5\n")
-
+  with_gels("name,shift,transmission\n-green,0,0.5\n-1/2 G,0,0.5\n-Red,0,0.5\n", () => {
     // This could be the gel, or -g with the file "reen".
     refused = run_command("{command} -green --gels gels.csv")
     expect refused.exit_code == 2 and refused.stdout == "" and refused.stderr.contains("--")
@@ -516,8 +527,7 @@ test "no command prints a name's control characters" with scenarios {
     "plan 4000 5000",
     "plan 4000 '{name}=4000'",
   )
-  with_gels(() => {
-    write_file("gels.csv", "name,shift,transmission\n{name},50,0.5\n")
+  with_gels("name,shift,transmission\n{name},50,0.5\n", () => {
     expect run_command(command).stdout.contains("Red\u{fffd}[2J\u{fffd}")
   })
 }
@@ -525,8 +535,7 @@ test "no command prints a name's control characters" with scenarios {
 test "sheet saves a row for each lamp, in order" with scenarios {
   straw = Gel { name: "Straw, pale", shift: 26, transmission: 0.85 }
   expected = ppm_of([row_of(5_600, [straw, straw]), row_of(3_200, [])])
-  with_gels(() => {
-    write_file("gels.csv", `name,shift,transmission` + "\n" + `"Straw, pale",26,0.85`)
+  with_gels("name,shift,transmission\n\"Straw, pale\",26,0.85", () => {
     expect run_command(`sheet '5600K,"Straw, pale","straw, pale"' 3200 -o s.ppm`)
       == CommandResult {}
     expect read_file_bytes("s.ppm") == expected
@@ -534,7 +543,7 @@ test "sheet saves a row for each lamp, in order" with scenarios {
 }
 
 test "one refused row leaves the old sheet alone" with scenarios {
-  with_gels(() => {
+  with_gels(five_gels, () => {
     write_file("s.ppm", "old")
     expect run_command("sheet 3200,ND '5600,Full CTB' -o s.ppm")
       == failed(1, "5,600 K shifted by -137 mireds is outside 1,000 K to 20,000 K")
@@ -552,51 +561,35 @@ test "one refused row leaves the old sheet alone" with scenarios {
 }
 
 test "a sheet isn't saved over the gel list" with scenarios {
-  with_gels(() => {
+  with_gels(five_gels, () => {
     expect run_command("sheet 3200,ND -o ./gels.csv")
       == failed(2, "--out would overwrite the gel list")
-    expect read_file("gels.csv") == gels
+    expect read_file("gels.csv") == five_gels
 
-    write_file("mine.csv", gels)
+    write_file("mine.csv", five_gels)
     expect run_command("sheet 3200,ND -g mine.csv -o mine.csv")
       == failed(2, "--out would overwrite the gel list")
-    expect read_file("mine.csv") == gels
+    expect read_file("mine.csv") == five_gels
   })
 }
 
 test "a sheet that can't be saved is reported" with scenarios {
-  with_gels(() => {
+  with_gels(five_gels, () => {
     expect run_command("sheet 3200,ND -o nowhere/s.ppm")
       == failed(3, `can't save the sheet: "nowhere/s.ppm": no such file or folder`)
   })
 }
 
 test "whatever fails, the file holds the old sheet or the new one" with scenarios {
-  with_gels(() => {
+  with_gels(five_gels, () => {
     write_file("s.ppm", "old")
     check_all_or_nothing("sheet 3200,ND -o s.ppm")
   })
 }
 
 test "two sheets that are saved to one file at once aren't mixed" with scenarios {
-  with_gels(() => check_concurrent("sheet 3200,ND -o s.ppm", "sheet 5600 -o s.ppm"))
+  with_gels(five_gels, () => check_concurrent("sheet 3200,ND -o s.ppm", "sheet 5600 -o s.ppm"))
 }
-
-const stocked_gels = """
-  name,shift,transmission,stock
-  Full CTB,-137,0.34,1
-  3/4 CTB,-112,0.45,1
-  1/2 CTB,-78,0.55,0
-  1/4 CTB,-35,0.69,
-  1/8 CTB,-18,0.81,1
-  1/8 CTO,+26,0.85,2
-  1/4 CTO,+64,0.79,0
-  1/2 CTO,+109,0.71,1
-  3/4 CTO,+124,0.61,0
-  Full CTO,+159,0.55,0
-  ND 0.3,0,0.5,
-  ND 0.6,0,0.25,
-  """
 
 // A row of a plan's sheet, from the names of the sample's gels.
 fn sample_row(name: Str, lamp: Kelvin, stacked: [Text]) -> sheet.Row {
@@ -609,7 +602,7 @@ fn unmatched_row(name: Str, lamp: Kelvin, outcome: plan.Outcome) -> sheet.Row {
 }
 
 test "plan saves a row for each lamp, and prints the plan" with scenarios {
-  with_list(stocked_gels, () => {
+  with_gels(stocked_gels, () => {
     expect run_command("plan 5600 key=3200 fill=4300 --out set.ppm") == printed("""
       Target 5,600 K, miss at most 5, sheets at most 3.
       Lamp     Bare   Result  Miss  Passes  Stops  Stack
@@ -630,7 +623,7 @@ test "plan saves a row for each lamp, and prints the plan" with scenarios {
 
 test "plan replaces an old sheet, and labels a lamp with no name by its number" with scenarios {
   window = "the big window behind the sofa, camera left"
-  with_list(sample_gels, () => {
+  with_gels(sample_gels, () => {
     write_file("set.ppm", "an old sheet\n")
     expect run_command("plan 3200 '{window}=5600' 3200 fill=4300 -o set.ppm") == printed("""
       Target 3,200 K, miss at most 5, sheets at most 3.
@@ -652,7 +645,7 @@ test "plan replaces an old sheet, and labels a lamp with no name by its number" 
 }
 
 test "plan saves its sheet even if it leaves lamps unmatched" with scenarios {
-  with_list(stocked_gels, () => {
+  with_gels(stocked_gels, () => {
     expect run_command("plan 5600 key=3200 back=3200 side=3200 candle=1200 --out set.ppm")
       == partly_planned("""
         Target 5,600 K, miss at most 5, sheets at most 3.
@@ -677,7 +670,7 @@ test "plan saves its sheet even if it leaves lamps unmatched" with scenarios {
 }
 
 test "a plan's rows are the ones that sheet draws, but for their names" with scenarios {
-  with_list(sample_gels, () => {
+  with_gels(sample_gels, () => {
     expect run_command("plan 3200 'Bare lamp=5600' 'Bare lamp=3200' -o plan.ppm").exit_code == 0
     expect run_command("sheet '5600,1/2 CTO,1/8 CTO' 3200 -o sheet.ppm").exit_code == 0
     expect read_file_bytes("plan.ppm") is some(saved) and read_file_bytes("sheet.ppm") == saved
@@ -704,14 +697,14 @@ test "plan takes --out among its other options" with scenarios {
 }
 
 test "plan prints nothing if its sheet can't be saved" with scenarios {
-  with_list(sample_gels, () => {
+  with_gels(sample_gels, () => {
     expect run_command("plan 5600 key=3200 candle=1200 --out missing/set.ppm")
       == failed(3, `can't save the sheet: "missing/set.ppm": no such file or folder`)
   })
 }
 
 test "a plan that's refused saves nothing" with scenarios {
-  with_list(sample_gels, () => {
+  with_gels(sample_gels, () => {
     expect run_command("plan 900 key=3200 --out set.ppm")
       == failed(1, "the target of 900 K is outside 1,000 K to 20,000 K")
     expect run_command("plan 5600 key=warm --out set.ppm")
@@ -723,7 +716,7 @@ test "a plan that's refused saves nothing" with scenarios {
 }
 
 test "a lamp that's out of range costs neither the plan nor its sheet" with scenarios {
-  with_list(sample_gels, () => {
+  with_gels(sample_gels, () => {
     write_file("set.ppm", "old")
     expect run_command("plan 5600 sky=25000 ember=900 100 key=3200 -o set.ppm")
       == partly_planned("""
@@ -754,7 +747,7 @@ fn lost_name_warning(subject: Str) -> Text {
 }
 
 test "lamps whose names can't be drawn are numbered, and listed" with scenarios {
-  with_list(sample_gels, () => {
+  with_gels(sample_gels, () => {
     answer = run_command("plan 5600 Nia’s=4300 ключ=3200 фонъ=3200 --out set.ppm")
     expect answer.stderr
       == lost_name_warning(`lamp 2, "ключ"`) + lost_name_warning(`lamp 3, "фонъ"`)
@@ -822,7 +815,7 @@ test "each name on a sheet is drawn in full, or else listed, with its number if 
     }
   }
 
-  with_list("name,shift,transmission\n{typed(gel_name)},-137,0.34\nне нужен,0,0.5\n", () => {
+  with_gels("name,shift,transmission\n{typed(gel_name)},-137,0.34\nне нужен,0,0.5\n", () => {
     command = "plan 5600 {lamps.map(name => "'{typed(name)}=3200'").join(" ")}"
     plain = run_command(command)
     expect plain.exit_code == 0 and plain.stderr == ""
@@ -843,20 +836,20 @@ test "each name on a sheet is drawn in full, or else listed, with its number if 
 }
 
 test "a plan's sheet isn't saved over the gel list" with scenarios {
-  with_gels(() => {
+  with_gels(five_gels, () => {
     expect run_command("plan 5600 3200 -o ./gels.csv")
       == failed(2, "--out would overwrite the gel list")
-    expect read_file("gels.csv") == gels
+    expect read_file("gels.csv") == five_gels
 
-    write_file("mine.csv", gels)
+    write_file("mine.csv", five_gels)
     expect run_command("plan 5600 3200 -g mine.csv -o mine.csv")
       == failed(2, "--out would overwrite the gel list")
-    expect read_file("mine.csv") == gels
+    expect read_file("mine.csv") == five_gels
   })
 }
 
 test "a lamp whose name starts with -o isn't taken for a file to save" with scenarios {
-  with_gels(() => {
+  with_gels(five_gels, () => {
     expect run_command("plan 3200 3200 -overhead=3200").exit_code == 2
     expect run_command("plan 3200 -- -overhead=3200").stdout.contains("\n-overhead  3,200 K")
     expect read_file_bytes("verhead=3200") is none
@@ -864,32 +857,43 @@ test "a lamp whose name starts with -o isn't taken for a file to save" with scen
 }
 
 test "whatever fails, the file holds the old sheet or the plan's" with scenarios {
-  with_gels(() => {
+  with_gels(five_gels, () => {
     write_file("s.ppm", "old")
     check_all_or_nothing("plan 5600 3200 -o s.ppm")
   })
 }
 
 test "two plans that are saved to one file at once aren't mixed" with scenarios {
-  with_gels(() => check_concurrent("plan 5600 3200 -o s.ppm", "plan 3200 5600 -o s.ppm"))
+  with_gels(five_gels, () => check_concurrent("plan 5600 3200 -o s.ppm", "plan 3200 5600 -o s.ppm"))
 }
 
 // The tests below draw a gel list, and check what's printed with arithmetic of their own.
-type Drawn = [(SmallShift, Hundredths); 3]
+type DrawnGels = [(SmallShift, Hundredths); 3]
 
-const names = ["A", "B", "C"]
+type GelPosition = Int where 0 <= it <= 2
+type DrawnStack = List<GelPosition> where 1 <= it.size <= 6
 
-fn with_drawn_gels(drawn: Drawn, scene: fn()) {
-  var list = "name,shift,transmission\n"
+const gel_names = ["A", "B", "C"]
+
+// The gel list, which has a stock column if it's given a stock.
+fn csv_of(drawn: DrawnGels, stock: [Int] = []) -> Text {
+  var list = "name,shift,transmission{if stock.is_empty() { "" } else { ",stock" }}\n"
   for at, (shift, light) in drawn {
-    list.add("{names[at]},{shift},{light / 100}.{(light % 100).zero_pad(2)}\n")
+    list.add("{gel_names[at]},{shift},{light / 100}.{(light % 100).zero_pad(2)}")
+    list.add(if stock.is_empty() { "\n" } else { ",{stock[at]}\n" })
   }
 
-  scenarios.run(main, autostart: false, files: [("gels.csv", list)], scene)
+  list
+}
+
+// A lamp that this stack brings to the target, if there's one. Lamps that are drawn freely seldom
+// have a match.
+fn lamp_needing(stacked: [GelPosition], drawn: DrawnGels, target: Int) -> Int {
+  nearest_reciprocal(max(nearest_reciprocal(target) - stacked.sum(at => drawn[at].0), 1))
 }
 
 // Every total that a stack can have, out to far beyond any that's in range.
-fn plain_totals(drawn: Drawn) -> Set<Int> {
+fn plain_totals(drawn: DrawnGels) -> Set<Int> {
   var totals = Set.of([0]), waiting: List<Int> = [0]
   while waiting.pop() is some(total) {
     for (shift, _) in drawn {
@@ -917,14 +921,14 @@ fn sheets_named(cell: Str) -> List<Int> {
 
   cell.split_text(", ").list().flat_map(part => {
     (first, second) = part.cut_text(" x ")
-    at = names.find(second else first) else panic("not one of the gels")
+    at = gel_names.find(second else first) else panic("not one of the gels")
     List.filled(if second is none { 1 } else { number_in(first) }, at)
   })
 }
 
 // Whether a cell is within half a unit of its fourth digit from what these sheets leave of `bare`.
 // It goes by logarithms, since a thick stack's light is too little for a float.
-fn shows_light(cell: Str, bare: F64, drawn: Drawn, sheets: [Int]) -> Bool {
+fn shows_light(cell: Str, bare: F64, drawn: DrawnGels, sheets: [Int]) -> Bool {
   (digits, exponent) = cell.trim_suffix("%").cut('e')
   shown = digits.to_float() else panic("not a number")
   if sheets.any(at => drawn[at].1 == 0) { return shown == 0 }
@@ -936,14 +940,14 @@ fn shows_light(cell: Str, bare: F64, drawn: Drawn, sheets: [Int]) -> Bool {
 }
 
 test "each row of nearest is true of the stack that it names, and the last is nearest" (
-  drawn: Drawn,
+  drawn: DrawnGels,
   lamp: KelvinNearRange,
   target: InRange,
 ) with scenarios {
   wanted = nearest_reciprocal(target) - nearest_reciprocal(lamp)
   in_range = plain_totals(drawn).filter(total => model_result(lamp, total) is not none)
   least_miss = in_range.map(total => (total - wanted).abs()).min()
-  with_drawn_gels(drawn, () => {
+  with_gels(csv_of(drawn), () => {
     answer = run_command("nearest {lamp} {target}")
     expect answer.exit_code == if least_miss is none { 1 } else { 0 }
     if least_miss is none { return }
@@ -968,18 +972,15 @@ test "each row of nearest is true of the stack that it names, and the last is ne
   })
 }
 
-type Sheet = Int where 0 <= it <= 2
-type Sheets = List<Sheet> where 1 <= it.size <= 6
-
 test "through prints each gel's own line, and their result" (
-  drawn: Drawn,
+  drawn: DrawnGels,
   lamp: KelvinNearRange,
-  stacked: Sheets,
+  stacked: DrawnStack,
 ) with scenarios {
   sheets = stacked.map(at => Int(at))
   shift = sheets.sum(at => drawn[at].0)
-  with_drawn_gels(drawn, () => {
-    answer = run_command("through {lamp} {sheets.map(at => names[at]).join(" ")}")
+  with_gels(csv_of(drawn), () => {
+    answer = run_command("through {lamp} {sheets.map(at => gel_names[at]).join(" ")}")
     expected = model_result(lamp, shift)
     expect answer.exit_code == if expected is none { 1 } else { 0 }
     if expected is none { return }
@@ -988,7 +989,7 @@ test "through prints each gel's own line, and their result" (
     expect rows.size == sheets.size + 3
     expect rows[1][1..].map(cell => number_in(cell)) == [lamp, nearest_reciprocal(lamp)]
     for at, row in rows[2..rows.size - 1] {
-      expect row[0] == names[sheets[at]] and number_in(row[1]) == drawn[sheets[at]].0
+      expect row[0] == gel_names[sheets[at]] and number_in(row[1]) == drawn[sheets[at]].0
       expect row[2] == "{drawn[sheets[at]].1}%"
     }
 
@@ -998,15 +999,15 @@ test "through prints each gel's own line, and their result" (
   })
 }
 
-test "light takes the gels' share of each unit" (drawn: Drawn, stacked: Sheets, amount: u16)
+test "light takes the gels' share of each unit" (drawn: DrawnGels, stacked: DrawnStack, amount: u16)
     with scenarios {
   sheets = stacked.map(at => Int(at))
   lux = F64(amount) + 0.5
 
   // A beam of 120 degrees lights 4π square meters at two meters.
   bare = [("Lumens", lux * 4 * math.pi), ("Lux", lux), ("Foot-candles", lux * 0.09290304)]
-  with_drawn_gels(drawn, () => {
-    answer = run_command("light {lux}lux {sheets.map(at => names[at]).join(" ")} -d 2m -b 120")
+  with_gels(csv_of(drawn), () => {
+    answer = run_command("light {lux}lux {sheets.map(at => gel_names[at]).join(" ")} -d 2m -b 120")
     lines = answer.stdout.lines()
     expect lines.size == 6
     (_, some(rest)) = lines[1].cut_text(") pass ") else panic("no percentage")
@@ -1020,17 +1021,12 @@ test "light takes the gels' share of each unit" (drawn: Drawn, stacked: Sheets, 
 }
 
 test "each row of plan is what through gives, and the second table adds them up" (
-  drawn: Drawn,
+  drawn: DrawnGels,
   target: InRange,
-  stacks: [Sheets; 3],
+  stacks: [DrawnStack; 3],
 ) with scenarios {
-  // Most of these lamps are a drawn stack away from the target, so that they have a match.
-  lamps = stacks.map(stacked => {
-    shift = stacked.first_items(4).sum(at => drawn[at].0)
-    nearest_reciprocal(max(nearest_reciprocal(target) - shift, 1))
-  })
-
-  with_drawn_gels(drawn, () => {
+  lamps = stacks.map(stacked => lamp_needing(stacked.first_items(4), drawn, target))
+  with_gels(csv_of(drawn), () => {
     answer = run_command("plan {target} {lamps.map(lamp => "{lamp}").join(" ")} --sheets 4")
     rows = answer.stdout.lines().map(line => cells_of(line))
     var used = List<Int>(), exit_code: u8 = 0
@@ -1044,7 +1040,7 @@ test "each row of plan is what through gives, and the second table adds them up"
 
       sheets = sheets_named(row[6])
       used.extend(sheets)
-      through = run_command("through {lamp} {sheets.map(sheet => names[sheet]).join(" ")}")
+      through = run_command("through {lamp} {sheets.map(sheet => gel_names[sheet]).join(" ")}")
       last = cells_of(through.stdout.lines().last() else "")
       expect row[2] == last[1] and row[4] == last[3]
       expect number_in(row[3]) == number_in(last[2]) - nearest_reciprocal(target)
@@ -1052,7 +1048,7 @@ test "each row of plan is what through gives, and the second table adds them up"
 
     expect answer.exit_code == exit_code
     totals: List<List<Text>> =
-      List.filled_by(3, at => [names[at], "{used.count(sheet => sheet == at)}", "roll"])
+      List.filled_by(3, at => [gel_names[at], "{used.count(sheet => sheet == at)}", "roll"])
     expect rows[min(7, rows.size)..] == totals.filter(total => total[1] != "0")
   })
 }
@@ -1060,22 +1056,14 @@ test "each row of plan is what through gives, and the second table adds them up"
 type Few = Int where 0 <= it <= 3
 
 test "a plan is the same with a sheet, and the sheet shows what's printed" (
-  drawn: Drawn,
+  drawn: DrawnGels,
   in_stock: [Few; 3],
   target: InRange,
-  stacks: [Sheets; 3],
+  stacks: [DrawnStack; 3],
 ) with scenarios {
-  var list = "name,shift,transmission,stock\n"
-  for at, (shift, light) in drawn {
-    list.add("{names[at]},{shift},{light / 100}.{(light % 100).zero_pad(2)},{in_stock[at]}\n")
-  }
-
-  lamps = stacks.map(stacked => {
-    shift = stacked.first_items(3).sum(at => drawn[at].0)
-    nearest_reciprocal(max(nearest_reciprocal(target) - shift, 1))
-  })
-
-  with_list(list, () => {
+  list = csv_of(drawn, in_stock.map(sheets => Int(sheets)))
+  lamps = stacks.map(stacked => lamp_needing(stacked.first_items(3), drawn, target))
+  with_gels(list, () => {
     command = "plan {target} key={target} {lamps.map(lamp => "{lamp}").join(" ")}"
     answer = run_command("{command} -o s.ppm")
     expect answer == run_command(command)
