@@ -1,14 +1,14 @@
 // These tests run the real main on a simulated machine.
-import math
 import server/scenarios {
   CommandResult, check_all_or_nothing, check_concurrent, read_file, read_file_bytes, run_command,
   write_file,
 }
-import ./helpers {
-  Hundredths, KelvinNearRange, SmallShift, model_result, nearest_reciprocal, ppm_of, row_of,
+import ./commands/drawn {
+  DrawnGels, DrawnStack, cells_of, csv_of, gel_names, lamp_needing, number_in, sheets_named,
 }
+import ./helpers { nearest_reciprocal, ppm_of, row_of }
 
-const five_gels = """
+pub const five_gels = """
   name,shift,transmission
   Full CTB,-137,0.34
   1/4 CTB,-35,0.69
@@ -17,7 +17,7 @@ const five_gels = """
   ND,0,0.5
   """
 
-const sample_gels = """
+pub const sample_gels = """
   name,shift,transmission
   Full CTB,-137,0.34
   3/4 CTB,-112,0.45
@@ -33,7 +33,7 @@ const sample_gels = """
   ND 0.6,0,0.25
   """
 
-const stocked_gels = """
+pub const stocked_gels = """
   name,shift,transmission,stock
   Full CTB,-137,0.34,1
   3/4 CTB,-112,0.45,1
@@ -50,27 +50,14 @@ const stocked_gels = """
   """
 
 // Runs the scene on a machine that has the program, and this list in gels.csv.
-fn with_gels(list: Str, scene: fn()) {
+pub fn with_gels(list: Str, scene: fn()) {
   scenarios.run(main, autostart: false, files: [("gels.csv", list)], scene)
 }
 
-fn printed(lines: Str) -> CommandResult { CommandResult { stdout: "{lines}\n" } }
+pub fn printed(lines: Str) -> CommandResult { CommandResult { stdout: "{lines}\n" } }
 
-fn failed(exit_code: u8, message: Str) -> CommandResult {
+pub fn failed(exit_code: u8, message: Str) -> CommandResult {
   CommandResult { exit_code, stderr: "mired: {message}\n" }
-}
-
-test "list prints the gels" with scenarios {
-  with_gels(five_gels, () => {
-    expect run_command("list") == printed("""
-      Gel       Shift  Passes
-      Full CTB   -137     34%
-      1/4 CTB     -35     69%
-      1/8 CTO     +26     85%
-      Full CTO   +159     55%
-      ND            0     50%
-      """)
-  })
 }
 
 test "a missing or faulty gel list is reported" with scenarios {
@@ -86,62 +73,9 @@ test "a missing or faulty gel list is reported" with scenarios {
   })
 }
 
-test "through shows the sum and its result" with scenarios {
-  with_gels(five_gels, () => {
-    expect run_command("through 3200K 'full ctb' '1/8 CTO' ND") == printed("""
-                   Kelvin  Mireds  Passes
-      Lamp        3,200 K     313
-        Full CTB             -137     34%
-        1/8 CTO               +26     85%
-        ND                      0     50%
-      Result      4,950 K     202  14.45%
-      """)
-  })
+pub fn partly_planned(lines: Str) -> CommandResult {
+  CommandResult { ..printed(lines), exit_code: 4 }
 }
-
-test "through refuses a result that's out of range" with scenarios {
-  with_gels(five_gels, () => {
-    expect run_command("through 3200 'Full CTB' 'Full CTB'")
-      == failed(1, "3,200 K shifted by -274 mireds is outside 1,000 K to 20,000 K")
-    expect run_command("through 1100 'Full CTO'")
-      == failed(1, "1,100 K shifted by +159 mireds is outside 1,000 K to 20,000 K")
-  })
-}
-
-test "through reports an unknown gel or a bad temperature" with scenarios {
-  with_gels(five_gels, () => {
-    expect run_command("through 3200 Full CTB") == failed(2, `"Full" isn't in the gel list`)
-    expect run_command("through 0 ND") == refused_as_watts("0")
-    expect run_command("through 3200.5 ND")
-      == failed(2, `"3200.5" isn't a temperature in whole kelvin, such as 3200`)
-  })
-}
-
-test "nearest shows each stack that comes nearer than a thinner one" with scenarios {
-  with_gels(five_gels, () => {
-    write_file("two.csv", "name,shift,transmission\nWarm,40,0.5\nCool,-15,0.8\n")
-    expect run_command("nearest 5000 4000 -g two.csv") == printed("""
-      5,000 K to 4,000 K takes a shift of +50 mireds. The last stack is nearest.
-      Sheets   Result  Shift  Miss  Passes  Stack
-           0  5,000 K      0   -50    100%  no gels
-           1  4,167 K    +40   -10     50%  Warm
-           4  4,000 K    +50     0     16%  2 x Warm, 2 x Cool
-      """)
-  })
-}
-
-test "nearest refuses a target, or a best result, that's out of range" with scenarios {
-  with_gels(five_gels, () => {
-    expect run_command("nearest 3200 20001")
-      == failed(1, "the target of 20,001 K is outside 1,000 K to 20,000 K")
-
-    write_file("cool.csv", "name,shift,transmission\nCool,-15,0.8\n")
-    expect run_command("nearest 25000 5600 -g cool.csv")
-      == failed(1, "25,000 K through any of these gels is outside 1,000 K to 20,000 K")
-  })
-}
-
-fn partly_planned(lines: Str) -> CommandResult { CommandResult { ..printed(lines), exit_code: 4 } }
 
 test "plan gives each lamp its brightest stack that's near enough" with scenarios {
   with_gels(sample_gels, () => {
@@ -405,7 +339,7 @@ test "a lamp is never taken for an option, nor a mistyped option for a lamp" wit
   })
 }
 
-fn refused_as_watts(typed: Str) -> CommandResult {
+pub fn refused_as_watts(typed: Str) -> CommandResult {
   failed(
     2,
     "\"{typed}\" is below 100 K. A lamp is given by its color temperature in kelvin, not by its watts.",
@@ -454,53 +388,6 @@ test "every command refuses a lamp just when it's below 100 K, whatever its gels
     }
 
     expect read_file_bytes("s.ppm") is none
-  })
-}
-
-test "light counts what the gels take away" with scenarios {
-  with_gels(five_gels, () => {
-    expect run_command("light 5000lm ND 'Full CTB' ND --distance 10ft --beam 120") == printed("""
-      At 3.048 m, in a beam of 120 degrees.
-      The gels (2 x ND, Full CTB) pass 8.5% of the light.
-                     Bare  Gelled
-      Lumens         5000     425
-      Lux           171.3   14.56
-      Foot-candles  15.92   1.353
-      """)
-  })
-}
-
-test "light needs no gel list, and says what it assumed or left out" with scenarios {
-  with_gels(five_gels, () => {
-    expect run_command("light 100fc -g missing.csv") == printed("""
-      Give a --distance to convert between lumens and lux.
-                    Bare
-      Lux           1076
-      Foot-candles   100
-      """)
-    expect run_command("light 100lux -d 2m") == printed("""
-      At 2 m, shining in all directions. For a spot or a flood, give its --beam.
-                    Bare
-      Lumens        5027
-      Lux            100
-      Foot-candles  9.29
-      """)
-  })
-}
-
-test "light reports numbers that it can't use" with scenarios {
-  with_gels(five_gels, () => {
-    expect run_command("light 5000")
-      == failed(2, `"5000" isn't an amount of light, such as 5000lm, 800lux or 75fc`)
-    expect run_command("light 1lm -d 0m")
-      == failed(2, `"0m" isn't a distance above 0, such as 3m or 10ft`)
-    expect run_command("light 1e308fc")
-      == failed(2, "those numbers are too large or too small to convert")
-
-    for options in ["-b 40", "-d 1m -b 0", "-d 1m -b 361", "-d 1m -b nan"] {
-      refused = run_command("light 1lm {options}")
-      expect refused.exit_code == 2 and refused.stdout == "" and refused.stderr.contains("--beam")
-    }
   })
 }
 
@@ -865,159 +752,6 @@ test "whatever fails, the file holds the old sheet or the plan's" with scenarios
 
 test "two plans that are saved to one file at once aren't mixed" with scenarios {
   with_gels(five_gels, () => check_concurrent("plan 5600 3200 -o s.ppm", "plan 3200 5600 -o s.ppm"))
-}
-
-// The tests below draw a gel list, and check what's printed with arithmetic of their own.
-type DrawnGels = [(SmallShift, Hundredths); 3]
-
-type GelPosition = Int where 0 <= it <= 2
-type DrawnStack = List<GelPosition> where 1 <= it.size <= 6
-
-const gel_names = ["A", "B", "C"]
-
-// The gel list, which has a stock column if it's given a stock.
-fn csv_of(drawn: DrawnGels, stock: [Int] = []) -> Text {
-  var list = "name,shift,transmission{if stock.is_empty() { "" } else { ",stock" }}\n"
-  for at, (shift, light) in drawn {
-    list.add("{gel_names[at]},{shift},{light / 100}.{(light % 100).zero_pad(2)}")
-    list.add(if stock.is_empty() { "\n" } else { ",{stock[at]}\n" })
-  }
-
-  list
-}
-
-// A lamp that this stack brings to the target, if there's one. Lamps that are drawn freely seldom
-// have a match.
-fn lamp_needing(stacked: [GelPosition], drawn: DrawnGels, target: Int) -> Int {
-  nearest_reciprocal(max(nearest_reciprocal(target) - stacked.sum(at => drawn[at].0), 1))
-}
-
-// Every total that a stack can have, out to far beyond any that's in range.
-fn plain_totals(drawn: DrawnGels) -> Set<Int> {
-  var totals = Set.of([0]), waiting: List<Int> = [0]
-  while waiting.pop() is some(total) {
-    for (shift, _) in drawn {
-      if (total + shift).abs() <= 2_000 and not totals.has(total + shift) {
-        totals.add(total + shift)
-        waiting.push(total + shift)
-      }
-    }
-  }
-
-  totals
-}
-
-fn cells_of(line: Str) -> List<Text> {
-  line.split_text("  ").map(cell => Text(cell.trim())).filter(cell => not cell.is_empty())
-}
-
-fn number_in(cell: Str) -> Int {
-  cell.replace(",", "").trim_suffix(" K").to_int() else panic("not a number")
-}
-
-// Reads "2 x A, C" as [0, 0, 2].
-fn sheets_named(cell: Str) -> List<Int> {
-  if cell == "no gels" { return [] }
-
-  cell.split_text(", ").list().flat_map(part => {
-    (first, second) = part.cut_text(" x ")
-    at = gel_names.find(second else first) else panic("not one of the gels")
-    List.filled(if second is none { 1 } else { number_in(first) }, at)
-  })
-}
-
-// Whether a cell is within half a unit of its fourth digit from what these sheets leave of `bare`.
-// It goes by logarithms, since a thick stack's light is too little for a float.
-fn shows_light(cell: Str, bare: F64, drawn: DrawnGels, sheets: [Int]) -> Bool {
-  (digits, exponent) = cell.trim_suffix("%").cut('e')
-  shown = digits.to_float() else panic("not a number")
-  if sheets.any(at => drawn[at].1 == 0) { return shown == 0 }
-
-  var power = bare.log10() - F64(number_in(exponent else "0"))
-  for at in sheets { power += F64(drawn[at].1).log10() - 2 }
-  unit = F64(10).pow(min(shown.log10().floor() - 3, 0))
-  (shown - F64(10).pow(power)).abs() <= 0.500001 * unit
-}
-
-test "each row of nearest is true of the stack that it names, and the last is nearest" (
-  drawn: DrawnGels,
-  lamp: KelvinNearRange,
-  target: InRange,
-) with scenarios {
-  wanted = nearest_reciprocal(target) - nearest_reciprocal(lamp)
-  in_range = plain_totals(drawn).filter(total => model_result(lamp, total) is not none)
-  least_miss = in_range.map(total => (total - wanted).abs()).min()
-  with_gels(csv_of(drawn), () => {
-    answer = run_command("nearest {lamp} {target}")
-    expect answer.exit_code == if least_miss is none { 1 } else { 0 }
-    if least_miss is none { return }
-
-    lines = answer.stdout.lines()
-    expect number_in(lines[0].words().get(9) else "") == wanted
-    expect cells_of(lines[1]) == ["Sheets", "Result", "Shift", "Miss", "Passes", "Stack"]
-    rows = lines[2..].map(line => cells_of(line))
-    for at, row in rows {
-      sheets = sheets_named(row[5])
-      shift = sheets.sum(sheet => drawn[sheet].0)
-      expect row[..4].map(cell => number_in(cell))
-        == [sheets.size, model_result(lamp, shift) else 0, shift, shift - wanted]
-      expect shows_light(row[4], 100, drawn, sheets)
-      if at > 0 {
-        expect number_in(rows[at - 1][0]) < sheets.size
-        expect number_in(rows[at - 1][3]).abs() > (shift - wanted).abs()
-      }
-    }
-
-    expect number_in(rows[rows.size - 1][3]).abs() == least_miss
-  })
-}
-
-test "through prints each gel's own line, and their result" (
-  drawn: DrawnGels,
-  lamp: KelvinNearRange,
-  stacked: DrawnStack,
-) with scenarios {
-  sheets = stacked.map(at => Int(at))
-  shift = sheets.sum(at => drawn[at].0)
-  with_gels(csv_of(drawn), () => {
-    answer = run_command("through {lamp} {sheets.map(at => gel_names[at]).join(" ")}")
-    expected = model_result(lamp, shift)
-    expect answer.exit_code == if expected is none { 1 } else { 0 }
-    if expected is none { return }
-
-    rows = answer.stdout.lines().map(line => cells_of(line))
-    expect rows.size == sheets.size + 3
-    expect rows[1][1..].map(cell => number_in(cell)) == [lamp, nearest_reciprocal(lamp)]
-    for at, row in rows[2..rows.size - 1] {
-      expect row[0] == gel_names[sheets[at]] and number_in(row[1]) == drawn[sheets[at]].0
-      expect row[2] == "{drawn[sheets[at]].1}%"
-    }
-
-    last = rows[rows.size - 1]
-    expect number_in(last[1]) == expected and number_in(last[2]) == nearest_reciprocal(lamp) + shift
-    expect shows_light(last[3], 100, drawn, sheets)
-  })
-}
-
-test "light takes the gels' share of each unit" (drawn: DrawnGels, stacked: DrawnStack, amount: u16)
-    with scenarios {
-  sheets = stacked.map(at => Int(at))
-  lux = F64(amount) + 0.5
-
-  // A beam of 120 degrees lights 4π square meters at two meters.
-  bare = [("Lumens", lux * 4 * math.pi), ("Lux", lux), ("Foot-candles", lux * 0.09290304)]
-  with_gels(csv_of(drawn), () => {
-    answer = run_command("light {lux}lux {sheets.map(at => gel_names[at]).join(" ")} -d 2m -b 120")
-    lines = answer.stdout.lines()
-    expect lines.size == 6
-    (_, some(rest)) = lines[1].cut_text(") pass ") else panic("no percentage")
-    expect shows_light(rest.trim_suffix(" of the light."), 100, drawn, sheets)
-    for at, (label, value) in bare {
-      row = cells_of(lines[3 + at])
-      expect row[0] == label
-      expect shows_light(row[1], value, drawn, []) and shows_light(row[2], value, drawn, sheets)
-    }
-  })
 }
 
 test "each row of plan is what through gives, and the second table adds them up" (
