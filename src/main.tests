@@ -51,6 +51,10 @@ pub fn refused_as_watts(typed: Str) -> CommandResult {
   )
 }
 
+pub fn lost_name_warning(subject: Str) -> Text {
+  "mired: the sheet has ? for characters that it can't draw in {subject}\n"
+}
+
 test "a missing or faulty gel list is reported" with scenarios {
   with_gels(five_gels, () => {
     expect run_command("list --gels mine.csv")
@@ -61,6 +65,38 @@ test "a missing or faulty gel list is reported" with scenarios {
       2,
       "line 2 of the gel list: the shift has to be whole mireds, within a million of 0",
     )
+  })
+}
+
+test "a gel list that isn't UTF-8 is refused" with scenarios {
+  // Windows-1252 has ½ as this byte.
+  with_files(
+    [("gels.csv", concat(["name,shift,transmission\n", [0xbd], " CTB,-78,0.55\n"]))],
+    () => {
+      expect run_command("list")
+        == failed(2, `can't read the gel list: "gels.csv": it isn't UTF-8 text`)
+    },
+  )
+}
+
+test "of several mistakes, each command reports the one that it reads first" with scenarios {
+  no_list = failed(2, `can't read the gel list: "x": no such file or folder`)
+  no_kelvin = failed(2, `"warm" isn't a temperature in whole kelvin, such as 3200`)
+  no_gel = failed(2, `"Pink" isn't in the gel list`)
+  with_gels(five_gels, () => {
+    for command in ["through 2K", "nearest 2K 1", "plan warm 2K", "light 1 ND", "sheet 2K -o s"] {
+      expect run_command("{command} -g x") == no_list
+    }
+
+    expect run_command("through warm Pink") == no_kelvin
+    expect run_command("nearest 2K warm") == refused_as_watts("2K")
+    expect run_command("plan warm 2K") == no_kelvin
+    expect run_command("plan 999 warm 2K") == no_kelvin
+    expect run_command("light 1 Pink -d 0m") == no_gel
+    expect run_command("light 1 -d 0m")
+      == failed(2, `"0m" isn't a distance above 0, such as 3m or 10ft`)
+    expect run_command("sheet warm,Pink -o s") == no_kelvin
+    expect run_command("sheet 25000,Pink -o gels.csv") == no_gel
   })
 }
 

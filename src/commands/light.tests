@@ -1,6 +1,6 @@
 import math
 import server/scenarios { run_command }
-import ../main { failed, five_gels, printed, with_gels }
+import ../main { failed, five_gels, printed, sample_gels, with_gels }
 import ./drawn { DrawnGels, DrawnStack, cells_of, csv_of, gel_names, shows_light }
 
 test "light counts what the gels take away" with scenarios {
@@ -12,6 +12,19 @@ test "light counts what the gels take away" with scenarios {
       Lumens         5000     425
       Lux           171.3   14.56
       Foot-candles  15.92   1.353
+      """)
+  })
+}
+
+test "light finds a gel in any case, and names it as the list does" with scenarios {
+  with_gels(sample_gels, () => {
+    expect run_command("light 12000lm 'nd 0.3' '1/2 CTO' --distance 15ft --beam 30") == printed("""
+      At 4.572 m, in a beam of 30 degrees.
+      The gels (ND 0.3, 1/2 CTO) pass 35.5% of the light.
+                     Bare  Gelled
+      Lumens        12000    4260
+      Lux            2681   951.9
+      Foot-candles  249.1   88.43
       """)
   })
 }

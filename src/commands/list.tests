@@ -13,3 +13,22 @@ test "list prints the gels" with scenarios {
       """)
   })
 }
+
+test "list leaves out other columns and empty rows, and doesn't read the stock" with scenarios {
+  list = """
+    Maker,Transmission,Name,Shift,stock
+    Lee,0.34,Full CTB,-137,plenty
+    ,,,,
+    Rosco,0.855,"Straw, pale",26,2
+    ,1,Clear,0,
+    """
+
+  with_gels(list, () => {
+    expect run_command("list") == printed("""
+      Gel          Shift  Passes
+      Full CTB      -137     34%
+      Straw, pale    +26   85.5%
+      Clear            0    100%
+      """)
+  })
+}

@@ -1,6 +1,6 @@
 import server/scenarios { run_command, write_file }
 import ../helpers { KelvinNearRange, model_result, nearest_reciprocal }
-import ../main { failed, five_gels, printed, with_gels }
+import ../main { failed, five_gels, printed, sample_gels, with_gels }
 import ../temperature { InRange }
 import ./drawn { DrawnGels, cells_of, csv_of, number_in, sheets_named, shows_light }
 
@@ -13,6 +13,22 @@ test "nearest shows each stack that comes nearer than a thinner one" with scenar
            0  5,000 K      0   -50    100%  no gels
            1  4,167 K    +40   -10     50%  Warm
            4  4,000 K    +50     0     16%  2 x Warm, 2 x Cool
+      """)
+  })
+}
+
+test "nearest ignores the stock, and a thicker stack may pass more light" with scenarios {
+  lines = sample_gels.lines()
+  none_in_stock = "{lines[0]},stock\n" + lines[1..].map(line => "{line},0\n").join("")
+  with_gels(none_in_stock, () => {
+    expect run_command("nearest 3400 3200") == printed("""
+      3,400 K to 3,200 K takes a shift of +19 mireds. The last stack is nearest.
+      Sheets   Result  Shift  Miss  Passes  Stack
+           0  3,400 K      0   -19    100%  no gels
+           1  3,125 K    +26    +7     85%  1/8 CTO
+           2  3,165 K    +22    +3   18.7%  Full CTO, Full CTB
+           3  3,215 K    +17    -2  49.85%  1/4 CTB, 2 x 1/8 CTO
+           4  3,195 K    +19     0  20.04%  3/4 CTO, 3 x 1/4 CTB
       """)
   })
 }

@@ -5,7 +5,9 @@ import server/scenarios {
 }
 import ../gel_list
 import ../helpers { ppm_of, row_of }
-import ../main { failed, five_gels, partly_planned, printed, sample_gels, with_files, with_gels }
+import ../main {
+  failed, five_gels, lost_name_warning, partly_planned, printed, sample_gels, with_files, with_gels,
+}
 import ../plan { Lamp, Outcome }
 import ../sheet { Row, plan_rows }
 import ../stack { Gel }
@@ -237,10 +239,6 @@ test "whatever fails, the file holds the old sheet or the plan's" with scenarios
 
 test "two plans that are saved to one file at once aren't mixed" with scenarios {
   with_gels(five_gels, () => check_concurrent("plan 5600 3200 -o s.ppm", "plan 3200 5600 -o s.ppm"))
-}
-
-fn lost_name_warning(subject: Str) -> Text {
-  "mired: the sheet has ? for characters that it can't draw in {subject}\n"
 }
 
 test "lamps whose names can't be drawn are numbered, and listed" with scenarios {

@@ -1,6 +1,6 @@
 import server/scenarios { run_command }
 import ../helpers { KelvinNearRange, model_result, nearest_reciprocal }
-import ../main { failed, five_gels, printed, refused_as_watts, with_gels }
+import ../main { failed, five_gels, printed, refused_as_watts, sample_gels, with_gels }
 import ./drawn { DrawnGels, DrawnStack, cells_of, csv_of, gel_names, number_in, shows_light }
 
 test "through shows the sum and its result" with scenarios {
@@ -22,6 +22,13 @@ test "through refuses a result that's out of range" with scenarios {
       == failed(1, "3,200 K shifted by -274 mireds is outside 1,000 K to 20,000 K")
     expect run_command("through 1100 'Full CTO'")
       == failed(1, "1,100 K shifted by +159 mireds is outside 1,000 K to 20,000 K")
+  })
+}
+
+test "through refuses a result that's a single mired out of range" with scenarios {
+  with_gels(sample_gels, () => {
+    expect run_command("through 5600 '3/4 CTB' '1/8 CTB'")
+      == failed(1, "5,600 K shifted by -130 mireds is outside 1,000 K to 20,000 K")
   })
 }
 
