@@ -67,6 +67,7 @@ ThrowOptions is cli.Cli {
 table Problem  | exit_code: u8 {
   out_of_range | 1
   bad_input    | 2
+  watts        | 2
   output_lost  | 3
 }
 
@@ -90,24 +91,26 @@ fn find_gels(list: GelList, names: [Text]) -> List<Gel> {
   names.map(name => list.find(name) else fail bad_input("\"{name}\" isn't in the gel list"))
 }
 
-fn read_kelvin(text: Str) -> Kelvin {
-  temperature.read_kelvin(text)
-    else fail bad_input("\"{text}\" isn't a temperature in whole kelvin, such as 3200")
+fn not_kelvin(text: Str) -> Failure {
+  bad_input("\"{text}\" isn't a temperature in whole kelvin, such as 3200")
 }
 
-// `text` is the lamp's temperature, and `typed` is the whole argument that it's in.
-fn refuse_watts(text: Str, typed: Str) {
-  if temperature.is_below_any_lamp(text) {
-    fail bad_input(
-      "\"{typed}\" is below {figures.kelvin(temperature.lowest_lamp_kelvin)}. "
-        + "A lamp is given by its color temperature in kelvin, not by its watts."
-    )
+fn given_as_watts(argument: Str) -> Failure {
+  message = "\"{argument}\" is below {figures.kelvin(temperature.lowest_lamp_kelvin)}. "
+    + "A lamp is given by its color temperature in kelvin, not by its watts."
+  Failure { problem: :watts, message }
+}
+
+fn read_target(text: Str) -> Kelvin { temperature.read_kelvin(text) else fail not_kelvin(text) }
+
+// If the temperature is only part of an argument, a message about watts quotes the whole one.
+fn read_lamp_temperature(text: Str, part_of: Str? = none) -> LampKelvin {
+  temperature.read_lamp_kelvin(text) catch mistake {
+    match mistake {
+      :watts => fail given_as_watts(part_of else text)
+      :not_kelvin => fail not_kelvin(text)
+    }
   }
-}
-
-fn read_lamp(text: Str, typed: Str) -> LampKelvin {
-  refuse_watts(text, typed)
-  LampKelvin.of(read_kelvin(text)) else panic("a lower lamp was just refused")
 }
 
 fn out_of_range(subject: Str) -> Failure {
@@ -153,7 +156,7 @@ fn show_nearest(list: GelList, lamp: LampKelvin, wanted: Kelvin) {
   print(answer)
 }
 
-fn read_lamps(texts: [Text]) -> List<plan.Lamp> {
+fn read_named_lamps(texts: [Text]) -> List<plan.Lamp> {
   var lamps = List<plan.Lamp>()
   for at, text in texts {
     if is_mistyped_option(text) { fail bad_input("unknown option {text.cut('=').0}") }
@@ -164,7 +167,7 @@ fn read_lamps(texts: [Text]) -> List<plan.Lamp> {
     }
 
     if name.is_empty() { fail bad_input("\"{text}\" has no name before its =") }
-    lamps.push(plan.Lamp { name, kelvin: read_lamp(kelvin, text) })
+    lamps.push(plan.Lamp { name, kelvin: read_lamp_temperature(kelvin, part_of: text) })
   }
 
   lamps
@@ -263,19 +266,27 @@ fn cells_of_row(text: Str) -> List<Text>? {
   cells
 }
 
-fn read_rows(list: GelList, texts: [Text]) -> List<sheet.Row> {
-  // Watts are reported as a mistake even after a row that's out of range.
+// Watts in any row are reported ahead of all else. Otherwise it's the first row's mistake.
+fn read_sheet_rows(list: GelList, texts: [Text]) -> List<sheet.Row> {
+  var rows = List<sheet.Row>(), mistakes = List<Failure>()
   for text in texts {
-    if cells_of_row(text) is some(cells) { refuse_watts(cells[0], text) }
+    row = read_sheet_row(list, text) catch mistake {
+      if mistake.problem is :watts { fail mistake }
+      mistakes.push(mistake)
+      continue
+    }
+
+    rows.push(row)
   }
 
-  texts.map(text => read_row(list, text))
+  if mistakes.first() is some(first) { fail first }
+  rows
 }
 
-fn read_row(list: GelList, text: Str) -> sheet.Row {
+fn read_sheet_row(list: GelList, text: Str) -> sheet.Row {
   cells = cells_of_row(text)
     else fail bad_input("\"{text}\" isn't a lamp and its gels, such as \"3200,Full CTB\"")
-  kelvin = read_lamp(cells[0], text)
+  kelvin = read_lamp_temperature(cells[0], part_of: text)
   gels = find_gels(list, cells[1..])
   lamp = InRange.of(kelvin) else fail out_of_range("the lamp of {figures.kelvin(kelvin)}")
   sheet.Row.of(lamp, gels) else fail result_out_of_range(lamp, gels)
@@ -307,14 +318,20 @@ fn run(options: Options) -> u8 {
   match options.command {
     :list => print(reports.gel_table(read_gel_list(list_path).gels()))
     :through(lamp, names) => {
-      show_correction(read_gel_list(list_path), read_lamp(lamp, lamp), texts_of(names))
+      show_correction(read_gel_list(list_path), read_lamp_temperature(lamp), texts_of(names))
     }
     :nearest(lamp, target) => {
-      show_nearest(read_gel_list(list_path), read_lamp(lamp, lamp), read_kelvin(target))
+      show_nearest(read_gel_list(list_path), read_lamp_temperature(lamp), read_target(target))
     }
     :plan(target, lamps, planning) => {
       list = read_gel_list(list_path, reads_stock: true)
-      return show_plan(list_path, list, read_kelvin(target), read_lamps(texts_of(lamps)), planning)
+      return show_plan(
+        list_path,
+        list,
+        read_target(target),
+        read_named_lamps(texts_of(lamps)),
+        planning,
+      )
     }
     :light(output, names, throw) => {
       // A plain conversion doesn't need a gel list.
@@ -328,7 +345,7 @@ fn run(options: Options) -> u8 {
     }
     :sheet(rows, saving) => {
       list = read_gel_list(list_path)
-      save_sheet(list_path, read_rows(list, rows), saving.out.path())
+      save_sheet(list_path, read_sheet_rows(list, rows), saving.out.path())
     }
   }
 

@@ -18,9 +18,16 @@ fn without_unit(text: Str) -> Text { text.lower_ascii().trim_suffix("k").trim() 
 // Reads "3200" or "3200K".
 pub fn read_kelvin(text: Str) -> Kelvin? { Kelvin.of(try without_unit(text).to_int()) }
 
-// The number needn't be whole, since a lamp of 2,500 watts is called a 2.5K.
-pub fn is_below_any_lamp(text: Str) -> Bool {
-  without_unit(text).to_float() is some(number) and number < F64(lowest_lamp_kelvin)
+pub type LampMistake = watts | not_kelvin
+
+// Any number that's too low for a lamp's temperature is taken for its watts.
+pub fn read_lamp_kelvin(text: Str) -> LampKelvin {
+  number = without_unit(text)
+  if number.to_int() is some(whole) { return LampKelvin.of(whole) else fail LampMistake.watts }
+
+  // Watts needn't be whole, since a lamp of 2,500 watts is called a 2.5K.
+  is_low = number.to_float() is some(value) and value < F64(lowest_lamp_kelvin)
+  fail if is_low { LampMistake.watts } else { LampMistake.not_kelvin }
 }
 
 // A million divided by n, to the nearest whole number. It converts in both directions.

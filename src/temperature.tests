@@ -41,3 +41,9 @@ test "a temperature is whole kelvin, with or without its unit" {
   expect read_kelvin(each("3200", "3200K", "3200 k")) == 3_200
   expect read_kelvin(each("", "K", "0", "-3200", "3200.5", "3200KK")) is none
 }
+
+test "a lamp is whole kelvin from 100 up, and any lower number is its watts" {
+  expect read_lamp_kelvin(each("100", "100K", "+100 k")) == 100
+  expect read_lamp_kelvin(each("99", "2K", "0", "-3200", "2.5K", "99.9")) fails :watts
+  expect read_lamp_kelvin(each("", "warm", "100.0", "3200.5", "2KK")) fails :not_kelvin
+}
