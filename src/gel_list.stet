@@ -74,10 +74,10 @@ fn read_headings(row: [Text], line: Int, reads_stock: Bool) -> Columns {
   }
 }
 
-fn find_column(headings: [Text], wanted: Str, line: Int) -> Int? {
-  at = try headings.find(wanted)
-  if headings[at + 1..].has(wanted) {
-    fail BadList { line, reason: "two columns are headed \"{wanted}\"" }
+fn find_column(headings: [Text], heading: Str, line: Int) -> Int? {
+  at = try headings.find(heading)
+  if headings[at + 1..].has(heading) {
+    fail BadList { line, reason: "two columns are headed \"{heading}\"" }
   }
 
   at

@@ -140,11 +140,11 @@ fn target_in_range(target: Kelvin) -> InRange {
 fn show_nearest(list: GelList, lamp: LampKelvin, target: Kelvin) {
   claim if succeeds {
     InRange.of(target) is some(in_range)
-      and reports.match_table(list.gels(), lamp, in_range) is some(answer)
+      and reports.nearest_table(list.gels(), lamp, in_range) is some(answer)
       and io.printed() == answer.bytes
   }
 
-  answer = reports.match_table(list.gels(), lamp, target_in_range(target))
+  answer = reports.nearest_table(list.gels(), lamp, target_in_range(target))
     else fail out_of_range("{figures.kelvin(lamp)} through any of these gels")
   print(answer)
 }

@@ -90,7 +90,7 @@ spec fn cannot_match_next(
 }
 
 // The rival gives each matched lamp the very same stack.
-spec fn agrees_with(rival: [Picks], outcomes: [Outcome]) -> Bool {
+spec fn has_same_stacks(rival: [Picks], outcomes: [Outcome]) -> Bool {
   outcomes.size <= rival.size and every at, outcome in outcomes {
     if outcome is :matched(picks) { rival[at] == picks }
   }
@@ -113,7 +113,7 @@ pub fn make(gels: [Gel], stock: Stock, lamps: [Kelvin], goal: Goal) -> Plan {
       if outcome is :matched(picks)
           and is_rival(rival, lamps, stock)
           and matches_all(rival, result.outcomes, gels, lamps, goal)
-          and agrees_with(rival, result.outcomes[..at]) {
+          and has_same_stacks(rival, result.outcomes[..at]) {
         not beats(rival[at], picks, gels, lamps[at], goal)
       }
     }

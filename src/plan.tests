@@ -2,27 +2,27 @@ import ./helpers { gel, model_result, nearest_reciprocal, thousandths }
 import ./matching { Thickness, Tolerance }
 
 // 5,000 K needs a shift of 50 to reach this, and 4,444 K needs 25.
-const goal = Goal { target: 4_000, within: 0, sheets: 3 }
+const to_4000 = Goal { target: 4_000, within: 0, sheets: 3 }
 
 test "a lamp gives up its best stack if a later one needs it" {
   gels = [gel("", 25, 0.9), gel("", 50, 0.5)]
-  expect make(gels, [2, 1], [5_000], goal) == Plan { outcomes: [:matched([0, 0])], left: [0, 1] }
-  expect make(gels, [2, 1], [5_000, 4_444], goal)
+  expect make(gels, [2, 1], [5_000], to_4000) == Plan { outcomes: [:matched([0, 0])], left: [0, 1] }
+  expect make(gels, [2, 1], [5_000, 4_444], to_4000)
     == Plan { outcomes: [:matched([1]), :matched([0])], left: [1, 0] }
 }
 
 test "a lamp is never left out for the sake of later ones" {
-  expect make([gel("", 25, 0.9)], [2], [5_000, 4_444, 4_444], goal).outcomes
+  expect make([gel("", 25, 0.9)], [2], [5_000, 4_444, 4_444], to_4000).outcomes
     == [:matched([0, 0]), :out_of_stock, :out_of_stock]
 }
 
 test "an unmatched lamp takes nothing from those after it" {
-  expect make([gel("", 25, 0.9)], [1], [5_000, 9_000, 4_444, 4_000], goal)
+  expect make([gel("", 25, 0.9)], [1], [5_000, 9_000, 4_444, 4_000], to_4000)
     == Plan { outcomes: [:out_of_stock, :no_match, :matched([0]), :matched([])], left: [0] }
 }
 
 test "a roll never runs out" {
-  expect make([gel("", 25, 0.9)], [none], List.filled(12, Kelvin(5_000)), goal)
+  expect make([gel("", 25, 0.9)], [none], List.filled(12, Kelvin(5_000)), to_4000)
     == Plan { outcomes: List.filled(12, Outcome.matched([0, 0])), left: [none] }
 }
 
@@ -41,15 +41,15 @@ fn every_stack(gel_count: Int, sheets: Int) -> List<Counts> {
 }
 
 // The smaller rank is the better stack, and one that doesn't match has none.
-fn model_rank(counts: Counts, gels: [ModelGel], lamp: Int, wanted: Goal) -> List<Int>? {
+fn model_rank(counts: Counts, gels: [ModelGel], lamp: Int, goal: Goal) -> List<Int>? {
   var shift = 0, light = 10.pow(4 - counts.sum())
   for at, count in counts {
     shift += count * gels[at].shift
     light *= gels[at].tenths.pow(count)
   }
 
-  distance = (nearest_reciprocal(lamp) + shift - nearest_reciprocal(wanted.target)).abs()
-  if light == 0 or distance > wanted.within or model_result(lamp, shift) is none { return none }
+  distance = (nearest_reciprocal(lamp) + shift - nearest_reciprocal(goal.target)).abs()
+  if light == 0 or distance > goal.within or model_result(lamp, shift) is none { return none }
 
   [-light, counts.sum(), distance] + counts.map(count => -count)
 }
@@ -83,12 +83,12 @@ fn first_plan(ranked: [List<Counts>], gels: [ModelGel]) -> List<Counts>? {
   plans.first()
 }
 
-fn model_plan(gels: [ModelGel], lamps: [Kelvin], wanted: Goal) -> Plan {
+fn model_plan(gels: [ModelGel], lamps: [Kelvin], goal: Goal) -> Plan {
   var outcomes = List<Outcome>(), ranked = List<List<Counts>>(), matched = List<Int>()
   for at, lamp in lamps {
-    stacks = every_stack(gels.size, wanted.sheets)
-      .filter(counts => model_rank(counts, gels, lamp, wanted) is not none)
-      .sorted_by(counts => model_rank(counts, gels, lamp, wanted) else [])
+    stacks = every_stack(gels.size, goal.sheets)
+      .filter(counts => model_rank(counts, gels, lamp, goal) is not none)
+      .sorted_by(counts => model_rank(counts, gels, lamp, goal) else [])
 
     outcomes.push(if stacks.is_empty() { :no_match } else { :out_of_stock })
     if first_plan(ranked + [stacks], gels) is not none {
@@ -110,10 +110,10 @@ fn model_plan(gels: [ModelGel], lamps: [Kelvin], wanted: Goal) -> Plan {
   Plan { outcomes, left }
 }
 
-fn expect_as_modeled(drawn: [ModelGel], lamps: [Kelvin], wanted: Goal) {
+fn expect_as_modeled(drawn: [ModelGel], lamps: [Kelvin], goal: Goal) {
   gels = drawn.map(one => gel("", one.shift, thousandths(100 * one.tenths)))
   sheets = drawn.map(one => one.stock.map(count => stock.Sheets(count)))
-  expect make(gels, sheets, lamps, wanted) == model_plan(drawn, lamps, wanted)
+  expect make(gels, sheets, lamps, goal) == model_plan(drawn, lamps, goal)
 }
 
 type Step = Int where -3 <= it <= 5

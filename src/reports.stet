@@ -5,7 +5,7 @@ import ./figures { kelvin, measured, percent, signed, stops, written }
 import ./light { Amount, Throw }
 import ./matching { Goal, stack_of }
 import ./plan { Lamp, Outcome, Plan }
-import ./search { is_cut_from, shift_of }
+import ./nearest { is_cut_from, shift_of }
 import ./stack { Gel, kelvin_through, share_passed, total_shift }
 import ./stock { Picks }
 import ./temperature { InRange, Kelvin, to_mireds }
@@ -57,23 +57,23 @@ fn count_sheets(gels: [Gel]) -> Map<Text, Int> {
 }
 
 // What `nearest` prints, or none if no stack's result is in range.
-pub fn match_table(gels: [Gel], lamp: Kelvin, target: InRange) -> Text? {
-  claim (result is none) == match_rows(gels, lamp, target).is_empty()
+pub fn nearest_table(gels: [Gel], lamp: Kelvin, target: InRange) -> Text? {
+  claim (result is none) == nearest_rows(gels, lamp, target).is_empty()
   claim if result is some(text) {
-    text.ends_with(lay_out_matches(match_rows(gels, lamp, target)))
+    text.ends_with(lay_out_nearest(nearest_rows(gels, lamp, target)))
   }
 
-  rows = match_rows(gels, lamp, target)
+  rows = nearest_rows(gels, lamp, target)
   if rows.is_empty() { return none }
 
-  wanted = signed(to_mireds(target) - to_mireds(lamp))
-  "{kelvin(lamp)} to {kelvin(target)} takes a shift of {wanted} mireds. The last stack is nearest.\n"
-    + lay_out_matches(rows)
+  needed = signed(to_mireds(target) - to_mireds(lamp))
+  "{kelvin(lamp)} to {kelvin(target)} takes a shift of {needed} mireds. The last stack is nearest.\n"
+    + lay_out_nearest(rows)
 }
 
-data MatchRow { sheets: Text, kelvin: Text, shift: Text, miss: Text, passes: Text, stack: Text }
+data NearestRow { sheets: Text, kelvin: Text, shift: Text, miss: Text, passes: Text, stack: Text }
 
-fn lay_out_matches(rows: [MatchRow]) -> Text {
+fn lay_out_nearest(rows: [NearestRow]) -> Text {
   var cells: List<List<Text>> = [["Sheets", "Result", "Shift", "Miss", "Passes", "Stack"]]
   for row in rows {
     cells.push([row.sheets, row.kelvin, row.shift, row.miss, row.passes, row.stack])
@@ -83,27 +83,27 @@ fn lay_out_matches(rows: [MatchRow]) -> Text {
 }
 
 // The thinnest stack comes first, since the very nearest may take too many sheets to be of use.
-fn match_rows(gels: [Gel], lamp: Kelvin, target: InRange) -> List<MatchRow> {
-  spec matches = search.nearest_stacks(gels, lamp, target)
+fn nearest_rows(gels: [Gel], lamp: Kelvin, target: InRange) -> List<NearestRow> {
+  spec candidates = nearest.nearest_stacks(gels, lamp, target)
   spec needed = to_mireds(target) - to_mireds(lamp)
 
   // There's a row for each of the search's stacks, and all of its columns are that stack's.
-  claim result.size == matches.size
+  claim result.size == candidates.size
   claim every at, row in result {
-    describes(row, matches[matches.size - 1 - at].stack, lamp, needed)
+    describes_nearest(row, candidates[candidates.size - 1 - at].stack, lamp, needed)
   }
 
   // No stack of these gels comes nearer than the one in the last row.
   claim every other: List<Gel> {
     if is_cut_from(other, gels) and kelvin_through(lamp, other) is not none {
       result.last() is some(row)
-        and describes(row, matches[0].stack, lamp, needed)
-        and is_cut_from(matches[0].stack, gels)
-        and (shift_of(matches[0].stack) - needed).abs() <= (shift_of(other) - needed).abs()
+        and describes_nearest(row, candidates[0].stack, lamp, needed)
+        and is_cut_from(candidates[0].stack, gels)
+        and (shift_of(candidates[0].stack) - needed).abs() <= (shift_of(other) - needed).abs()
     }
   }
 
-  search.nearest_stacks(gels, lamp, target).reversed().map(found => MatchRow {
+  nearest.nearest_stacks(gels, lamp, target).reversed().map(found => NearestRow {
     sheets: "{found.stack.size}",
     kelvin: kelvin(found.kelvin),
     shift: signed(total_shift(found.stack)),
@@ -114,7 +114,7 @@ fn match_rows(gels: [Gel], lamp: Kelvin, target: InRange) -> List<MatchRow> {
 }
 
 // Works each column out from the stack alone, and takes nothing from the search.
-spec fn describes(row: MatchRow, gels: [Gel], lamp: Kelvin, needed: Int) -> Bool {
+spec fn describes_nearest(row: NearestRow, gels: [Gel], lamp: Kelvin, needed: Int) -> Bool {
   row.stack == stack_name(gels)
     and row.sheets.bytes == signed_decimal(gels.size)
     and kelvin_through(lamp, gels) is some(corrected)
@@ -128,7 +128,7 @@ spec fn describes(row: MatchRow, gels: [Gel], lamp: Kelvin, needed: Int) -> Bool
 pub fn plan_tables(gels: [Gel], lamps: [Lamp], goal: Goal, chosen: Plan) -> Text {
   "Target {kelvin(goal.target)}, miss at most {goal.within}, sheets at most {goal.sheets}.\n"
     + lamp_table(gels, lamps, goal.target, chosen.outcomes)
-    + sheet_table(gels, chosen)
+    + stock_table(gels, chosen)
 }
 
 fn lamp_table(gels: [Gel], lamps: [Lamp], target: InRange, outcomes: [Outcome]) -> Text {
@@ -201,7 +201,7 @@ spec fn describes_lamp(row: LampRow, gels: [Gel], lamp: Kelvin, needed: Int) -> 
 }
 
 // The gels that a plan uses, below a blank line, or nothing if it uses none.
-fn sheet_table(gels: [Gel], chosen: Plan) -> Text {
+fn stock_table(gels: [Gel], chosen: Plan) -> Text {
   var rows: List<List<Text>> = [["Gel", "Sheets", "Left"]]
   for at, gel in gels {
     used = chosen.sheets_of(at)

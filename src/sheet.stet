@@ -60,7 +60,7 @@ fn planned_row(gels: [Gel], name: Str, lamp: LampKelvin, outcome: Outcome) -> Ro
   claim (result.why_unmatched is none) == (outcome is :matched(_))
   claim every target: InRange {
     if reports.lamp_row(gels, lamp, target, outcome) returns printed {
-      agrees_with(result, printed)
+      shows_same_as(result, printed)
     }
   }
 
@@ -76,7 +76,7 @@ fn planned_row(gels: [Gel], name: Str, lamp: LampKelvin, outcome: Outcome) -> Ro
 
 // The sheet's row has the printed row's stack, result and percentage, or its reason for having
 // none.
-spec fn agrees_with(row: Row, printed: reports.LampRow) -> Bool {
+spec fn shows_same_as(row: Row, printed: reports.LampRow) -> Bool {
   if row.why_unmatched is some(reason) { return printed.stack == reason }
 
   printed.stack == reports.stack_name(row.gels)

@@ -64,27 +64,27 @@ test "each row of nearest is true of the stack that it names, and the last is ne
   lamp: KelvinNearRange,
   target: InRange,
 ) with scenarios {
-  wanted = nearest_reciprocal(target) - nearest_reciprocal(lamp)
+  needed = nearest_reciprocal(target) - nearest_reciprocal(lamp)
   in_range = plain_totals(drawn).filter(total => model_result(lamp, total) is not none)
-  least_miss = in_range.map(total => (total - wanted).abs()).min()
+  least_miss = in_range.map(total => (total - needed).abs()).min()
   with_gels(csv_of(drawn), () => {
     answer = run_command("nearest {lamp} {target}")
     expect answer.exit_code == if least_miss is none { 1 } else { 0 }
     if least_miss is none { return }
 
     lines = answer.stdout.lines()
-    expect number_in(lines[0].words().get(9) else "") == wanted
+    expect number_in(lines[0].words().get(9) else "") == needed
     expect cells_of(lines[1]) == ["Sheets", "Result", "Shift", "Miss", "Passes", "Stack"]
     rows = lines[2..].map(line => cells_of(line))
     for at, row in rows {
       sheets = sheets_named(row[5])
       shift = sheets.sum(sheet => drawn[sheet].0)
       expect row[..4].map(cell => number_in(cell))
-        == [sheets.size, model_result(lamp, shift) else 0, shift, shift - wanted]
+        == [sheets.size, model_result(lamp, shift) else 0, shift, shift - needed]
       expect shows_light(row[4], 100, drawn, sheets)
       if at > 0 {
         expect number_in(rows[at - 1][0]) < sheets.size
-        expect number_in(rows[at - 1][3]).abs() > (shift - wanted).abs()
+        expect number_in(rows[at - 1][3]).abs() > (shift - needed).abs()
       }
     }
 

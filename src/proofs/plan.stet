@@ -61,7 +61,7 @@ spec fn matches_each(
   }
 }
 
-// No rival that agrees with the `earlier` outcomes has a better stack for the next lamp.
+// No rival with the `earlier` lamps' stacks has a better stack for the next lamp.
 spec fn is_unbeaten(
   picks: Picks,
   earlier: [Outcome],
@@ -74,7 +74,7 @@ spec fn is_unbeaten(
   earlier.size < lamps.size and every rival: List<Picks> {
     if is_rival(rival, lamps, stock)
         and matches_each(rival, matched, gels, lamps, goal)
-        and agrees_with(rival, earlier) {
+        and has_same_stacks(rival, earlier) {
       not beats(rival[earlier.size], picks, gels, lamps[earlier.size], goal)
     }
   }
@@ -97,17 +97,17 @@ proof fn no_rival_matches_next(
   claim cannot_match_next(earlier, gels, stock, lamps, goal)
 
   lamp = earlier.size
-  wanted = matched.filter(other => other < lamp) + [lamp]
-  prove rises_within(wanted, 0, lamps.size)
+  to_match = matched.filter(other => other < lamp) + [lamp]
+  prove rises_within(to_match, 0, lamps.size)
   prove every rival: List<Picks> {
     if is_rival(rival, lamps, stock)
         and matches_all(rival, earlier, gels, lamps, goal)
         and is_match(rival[lamp], gels, lamps[lamp], goal) {
-      supplies(rival, choices, wanted, stock)
+      supplies(rival, choices, to_match, stock)
     }
   } by {
-    prove matches_each(rival, wanted, gels, lamps, goal)
-    rival_supplies(rival, wanted, 0, choices, gels, stock, lamps, goal)
+    prove matches_each(rival, to_match, gels, lamps, goal)
+    rival_supplies(rival, to_match, 0, choices, gels, stock, lamps, goal)
   }
 }
 
@@ -149,13 +149,13 @@ proof fn some_use_no_more(rival: [Picks], some_lamps: [Int], low: Int, high: Int
   }
 }
 
-proof fn agreeing_takes_as_much(rival: [Picks], earlier: [Outcome], gel: Int) {
-  require agrees_with(rival, earlier)
+proof fn same_stacks_take_as_much(rival: [Picks], earlier: [Outcome], gel: Int) {
+  require has_same_stacks(rival, earlier)
 
   claim sheets_taken(earlier, gel) <= rival[..earlier.size].sum(picks => picks.count_of(gel))
 
   if earlier.size > 0 {
-    agreeing_takes_as_much(rival, earlier[..earlier.size - 1], gel)
+    same_stacks_take_as_much(rival, earlier[..earlier.size - 1], gel)
   }
 }
 
@@ -189,7 +189,7 @@ proof fn first_affordable_is_unbeaten(
   prove every rival: List<Picks> {
     if is_rival(rival, lamps, stock)
         and matches_each(rival, matched, gels, lamps, goal)
-        and agrees_with(rival, earlier) {
+        and has_same_stacks(rival, earlier) {
       not beats(rival[lamp], picks, gels, lamps[lamp], goal)
     }
   } by {
@@ -219,7 +219,7 @@ proof fn part_is_affordable(
   lamps: [Kelvin],
 ) {
   require is_rival(rival, lamps, stock)
-    and agrees_with(rival, earlier)
+    and has_same_stacks(rival, earlier)
     and adds_up(earlier, left, stock)
   require earlier.size < rival.size and is_part_of(part, rival[earlier.size])
   require supplies(rival, choices, others, stock)
@@ -232,6 +232,6 @@ proof fn part_is_affordable(
   prove every gel, sheets in left {
     if sheets is some(rest) { part.count_of(gel) + sheets_used(rival, others, gel) <= rest }
   } by {
-    agreeing_takes_as_much(rival, earlier, gel)
+    same_stacks_take_as_much(rival, earlier, gel)
   }
 }

@@ -1,8 +1,8 @@
 import ./helpers { Hundredths, KelvinNearRange, SmallShift, gel, thousandths }
 import ./stack { kelvin_through, total_shift }
 
-fn summary(matches: [Match]) -> List<Text> {
-  matches.map(found => "{found.stack.map(each => each.name).join("")} {found.miss}")
+fn summary(candidates: [Candidate]) -> List<Text> {
+  candidates.map(found => "{found.stack.map(each => each.name).join("")} {found.miss}")
 }
 
 // 5,000 K is 200 mireds, and 4,000 K is 250.
@@ -73,7 +73,7 @@ fn small_stacks(gels: [Gel]) -> List<List<Gel>> {
   stacks
 }
 
-test "no small stack beats the matches" (
+test "no small stack beats the candidates" (
   drawn: [(SmallShift, Thousandths); 3],
   lamp: KelvinNearRange,
   target: InRange,
@@ -84,7 +84,7 @@ test "no small stack beats the matches" (
 type Step = Int where -4 <= it <= 6
 
 // Shifts that are drawn freely seldom tie. These often do, on one side of the target and on both.
-test "no small stack beats the matches, when many are equally near" (
+test "no small stack beats the candidates, when many are equally near" (
   drawn: [(Step, Hundredths); 3],
   steps: Step,
 ) {
@@ -95,20 +95,21 @@ test "no small stack beats the matches, when many are equally near" (
 }
 
 fn expect_best(gels: [Gel], lamp: Kelvin, target: InRange) {
-  wanted = to_mireds(target) - to_mireds(lamp)
-  matches = nearest_stacks(gels, lamp, target)
-  for at, found in matches {
+  needed = to_mireds(target) - to_mireds(lamp)
+  candidates = nearest_stacks(gels, lamp, target)
+  for at, found in candidates {
     expect found.stack.all(sheet => gels.has(sheet))
     expect kelvin_through(lamp, found.stack) == found.kelvin
-    expect total_shift(found.stack) - wanted == found.miss
-    if at > 0 { expect matches[at - 1].miss.abs() < found.miss.abs() }
+    expect total_shift(found.stack) - needed == found.miss
+    if at > 0 { expect candidates[at - 1].miss.abs() < found.miss.abs() }
   }
 
   for other in small_stacks(gels) {
     if kelvin_through(lamp, other) is none { continue }
 
-    rival = matches.first_where(found => found.stack.size <= other.size) else panic("none as small")
+    rival =
+      candidates.first_where(found => found.stack.size <= other.size) else panic("none as small")
     expect (rival.miss.abs(), rival.stack.size, -plain_light(rival.stack))
-      <= ((total_shift(other) - wanted).abs(), other.size, -plain_light(other))
+      <= ((total_shift(other) - needed).abs(), other.size, -plain_light(other))
   }
 }

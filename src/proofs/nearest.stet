@@ -1,62 +1,62 @@
 // What the search's invariants mean, and its lemmas.
-part of search
+part of nearest
 
 spec fn is_in_range(lamp: Kelvin, total: Int) -> Bool {
   Int.min_value() <= total <= Int.max_value() and temperature.shifted(lamp, total) is not none
 }
 
-spec fn ranks_no_lower(a: Int, b: Int, routes: Routes, wanted: Int) -> Bool {
+spec fn ranks_no_lower(a: Int, b: Int, routes: Routes, needed: Int) -> Bool {
   routes.has(a)
     and routes.has(b)
-    and ((a - wanted).abs() < (b - wanted).abs()
-      or ((a - wanted).abs() == (b - wanted).abs() and routes[a] <= routes[b]))
+    and ((a - needed).abs() < (b - needed).abs()
+      or ((a - needed).abs() == (b - needed).abs() and routes[a] <= routes[b]))
 }
 
-spec fn is_ever_further_and_thinner(totals: [Int], routes: Routes, wanted: Int) -> Bool {
+spec fn is_ever_further_and_thinner(totals: [Int], routes: Routes, needed: Int) -> Bool {
   every i in 0..totals.size {
     every j in i + 1..totals.size {
-      (totals[i] - wanted).abs() < (totals[j] - wanted).abs()
+      (totals[i] - needed).abs() < (totals[j] - needed).abs()
         and (routes.get(totals[i]) else 0) > (routes.get(totals[j]) else 0)
     }
   }
 }
 
-// The match is true to itself, and is the brightest that's as near and as thin as `total`.
-spec fn is_best_match(
-  found: Match,
+// The candidate is true to itself, and is the brightest that's as near and as thin as `total`.
+spec fn is_best_candidate(
+  found: Candidate,
   gels: [Gel],
   routes: Routes,
   lamp: Kelvin,
-  wanted: Int,
+  needed: Int,
   total: Int,
 ) -> Bool {
   is_cut_from(found.stack, gels)
     and routes.get(total) == found.stack.size
     and is_in_range(lamp, shift_of(found.stack))
     and temperature.shifted(lamp, shift_of(found.stack)) == found.kelvin
-    and found.miss == shift_of(found.stack) - wanted
-    and found.miss.abs() == (total - wanted).abs()
+    and found.miss == shift_of(found.stack) - needed
+    and found.miss.abs() == (total - needed).abs()
     and every tied, fewest in routes {
       if is_in_range(lamp, tied)
-          and (tied - wanted).abs() == found.miss.abs()
+          and (tied - needed).abs() == found.miss.abs()
           and fewest == found.stack.size {
         outshines_all(light_of(found.stack), gels, tied, fewest)
       }
     }
 }
 
-spec fn is_rival(other: [Gel], gels: [Gel], total: Int, sheets: Int) -> Bool {
+spec fn is_alternative(other: [Gel], gels: [Gel], total: Int, sheets: Int) -> Bool {
   can_replace(gels, other) and shift_of(other) == total and other.size == sheets
 }
 
 spec fn outshines_all(light: Int, gels: [Gel], total: Int, sheets: Int) -> Bool {
   every other: List<Gel> {
-    if is_rival(other, gels, total, sheets) { light_of(other) <= light }
+    if is_alternative(other, gels, total, sheets) { light_of(other) <= light }
   }
 }
 
 // Some pile can be finished with `left` more sheets, and then pass at least this much light.
-spec fn can_match(piles: Piles, gels: [Gel], left: Int, light: Int) -> Bool {
+spec fn can_equal(piles: Piles, gels: [Gel], left: Int, light: Int) -> Bool {
   any rest: List<Gel> { is_finished_by(rest, piles, gels, left, light) }
 }
 
@@ -230,7 +230,7 @@ proof fn pile_grows(pile: Pile, rest: Int, piles: Piles, gels: [Gel], total: Int
   prove stack_of(pile, gels) == under + [gel]
 }
 
-proof fn can_still_match(
+proof fn can_still_equal(
   piles: Piles,
   thicker: Piles,
   gels: [Gel],
@@ -238,17 +238,17 @@ proof fn can_still_match(
   left: Int,
   light: Int,
 ) {
-  require is_followed(routes, gels) and left >= 0 and can_match(piles, gels, left + 1, light)
+  require is_followed(routes, gels) and left >= 0 and can_equal(piles, gels, left + 1, light)
   require every from, pile in piles {
     routes.get(from) == left + 1
       and pile.light.value() >= 0
       and is_tried(thicker, from, pile, gels, routes, left)
   }
 
-  claim can_match(thicker, gels, left, light)
+  claim can_equal(thicker, gels, left, light)
 
   prove every rest: List<Gel> {
-    if is_finished_by(rest, piles, gels, left + 1, light) { can_match(thicker, gels, left, light) }
+    if is_finished_by(rest, piles, gels, left + 1, light) { can_equal(thicker, gels, left, light) }
   } by {
     from = shift_of(rest)
     if rest.find_where(gel => routes.get(from - gel.shift) == left) is some(at)

@@ -2,14 +2,14 @@
 //
 // A stack's color depends only on its total shift, so the search finds the fewest sheets for each
 // total, and only builds stacks for the totals that it lists.
-part proofs/search
+part proofs/nearest
 
 import big
 import ./stack { Gel, kelvin_through, light_of }
 import ./temperature { InRange, Kelvin, to_mireds }
 
 // A stack and its result, which is `miss` mireds warmer than the target.
-pub data Match { stack: List<Gel>, kelvin: InRange, miss: Int }
+pub data Candidate { stack: List<Gel>, kelvin: InRange, miss: Int }
 
 // The fewest sheets that reach each total shift.
 type Routes = Map<Int, Int>
@@ -34,17 +34,17 @@ pub spec fn is_cut_from(stack: [Gel], gels: [Gel]) -> Bool {
 
 // Returns the nearest stack, and then each one that's the nearest with fewer sheets than the one
 // before. A gel may be used any number of times. It's empty if no stack's result is in range.
-pub fn nearest_stacks(gels: [Gel], lamp: Kelvin, target: InRange) -> List<Match> {
+pub fn nearest_stacks(gels: [Gel], lamp: Kelvin, target: InRange) -> List<Candidate> {
   spec needed = to_mireds(target) - to_mireds(lamp)
 
-  // Each match is a stack of these gels, and does what it says.
+  // Each candidate is a stack of these gels, and does what it says.
   claim every found in result {
     is_cut_from(found.stack, gels)
       and temperature.shifted(lamp, shift_of(found.stack)) == found.kelvin
       and found.miss == shift_of(found.stack) - needed
   }
 
-  // Whatever stack gives a result in range, some match is as near, with no more sheets.
+  // Whatever stack gives a result in range, some candidate is as near, with no more sheets.
   claim every other: List<Gel> {
     if is_cut_from(other, gels) and kelvin_through(lamp, other) is not none {
       any found in result {
@@ -53,15 +53,15 @@ pub fn nearest_stacks(gels: [Gel], lamp: Kelvin, target: InRange) -> List<Match>
     }
   }
 
-  // Each match is nearer and thicker than those after it. So the first is the nearest of all, and
-  // none is needless.
+  // Each candidate is nearer and thicker than those after it. So the first is the nearest of all,
+  // and none is needless.
   claim every i in 0..result.size {
     every j in i + 1..result.size {
       result[i].miss.abs() < result[j].miss.abs() and result[i].stack.size > result[j].stack.size
     }
   }
 
-  // No stack that's as near as a match, and as thick, passes more light.
+  // No stack that's as near as a candidate, and as thick, passes more light.
   claim every found in result {
     every other: List<Gel> {
       if is_cut_from(other, gels)
@@ -73,74 +73,75 @@ pub fn nearest_stacks(gels: [Gel], lamp: Kelvin, target: InRange) -> List<Match>
     }
   }
 
-  choices = brightest_of_each_shift(gels)
-  window = window_for(choices, lamp)
-  routes = find_routes(choices, window)
-  wanted = to_mireds(target) - to_mireds(lamp)
-  totals = totals_to_list(routes, lamp, wanted)
-  proof thinnest_stacks_follow_routes(choices, window, routes)
+  useful = brightest_of_each_shift(gels)
+  window = window_for(useful, lamp)
+  routes = find_routes(useful, window)
+  needed_shift = to_mireds(target) - to_mireds(lamp)
+  totals = totals_to_list(routes, lamp, needed_shift)
+  proof thinnest_stacks_follow_routes(useful, window, routes)
 
-  var matches = List<Match>()
+  var candidates = List<Candidate>()
   for at, total in totals {
-    invariant matches.size == at and every i in 0..at {
-      is_best_match(matches[i], choices, routes, lamp, wanted, totals[i])
+    invariant candidates.size == at and every i in 0..at {
+      is_best_candidate(candidates[i], useful, routes, lamp, needed_shift, totals[i])
     }
 
-    matches.push(best_match(choices, routes, lamp, wanted, total))
+    candidates.push(best_candidate(useful, routes, lamp, needed_shift, total))
   }
 
   prove every other: List<Gel> {
     if is_cut_from(other, gels) and kelvin_through(lamp, other) is not none {
-      can_replace(choices, other)
+      can_replace(useful, other)
         and routes.has(shift_of(other))
         and routes[shift_of(other)] <= other.size
     }
   } by {
-    has_route(choices, window, routes, other)
+    has_route(useful, window, routes, other)
   }
 
   prove every listed in totals {
     every total, fewest in routes {
-      if is_in_range(lamp, total) and (total - wanted).abs() == (listed - wanted).abs() {
+      if is_in_range(lamp, total)
+          and (total - needed_shift).abs() == (listed - needed_shift).abs() {
         fewest >= routes[listed]
       }
     }
   }
 
-  matches
+  candidates
 }
 
 // The nearest total that's in range, and then each one that's the nearest with fewer sheets.
-fn totals_to_list(routes: Routes, lamp: Kelvin, wanted: Int) -> List<Int> {
+fn totals_to_list(routes: Routes, lamp: Kelvin, needed: Int) -> List<Int> {
   claim every listed in result { routes.has(listed) and is_in_range(lamp, listed) }
-  claim is_ever_further_and_thinner(result, routes, wanted)
+  claim is_ever_further_and_thinner(result, routes, needed)
   claim every total, fewest in routes {
     if is_in_range(lamp, total) {
       any listed in result {
-        routes[listed] <= fewest and (listed - wanted).abs() <= (total - wanted).abs()
+        routes[listed] <= fewest and (listed - needed).abs() <= (total - needed).abs()
       }
     }
   }
 
   var totals = routes.keys().filter(total => temperature.shifted(lamp, total) is not none)
-  totals.sort_by(total => ((total - wanted).abs(), routes[total]))
+  totals.sort_by(total => ((total - needed).abs(), routes[total]))
 
   prove every total in totals { routes.has(total) and is_in_range(lamp, total) }
   prove every i in 0..totals.size {
-    every j in i..totals.size { ranks_no_lower(totals[i], totals[j], routes, wanted) }
+    every j in i..totals.size { ranks_no_lower(totals[i], totals[j], routes, needed) }
   }
 
   var kept = List<Int>()
   for at, total in totals {
     invariant every listed in kept { routes.has(listed) and is_in_range(lamp, listed) }
-    invariant is_ever_further_and_thinner(kept, routes, wanted)
+    invariant is_ever_further_and_thinner(kept, routes, needed)
     invariant every listed in kept {
-      every later in at..totals.size { ranks_no_lower(listed, totals[later], routes, wanted) }
+      every later in at..totals.size { ranks_no_lower(listed, totals[later], routes, needed) }
     }
 
     invariant every done in totals[..at] {
       any listed in kept {
-        routes[listed] <= routes[done] and (listed - wanted).abs() <= (done - wanted).abs()
+        routes[listed] <= routes[done] and (listed - needed).abs() <= (done - needed).abs()
       }
     }
 
@@ -255,14 +256,14 @@ fn extend_route(
 
 // The stack for a total, or for the one that's as far on the target's other side, if that's in
 // range, takes as few sheets and passes more light.
-fn best_match(gels: [Gel], routes: Routes, lamp: Kelvin, wanted: Int, total: Int) -> Match {
+fn best_candidate(gels: [Gel], routes: Routes, lamp: Kelvin, needed: Int, total: Int) -> Candidate {
   proved require routes.has(total) and leads_back(routes, gels) and is_followed(routes, gels)
   proved require is_in_range(lamp, total)
 
-  claim is_best_match(result, gels, routes, lamp, wanted, total)
+  claim is_best_candidate(result, gels, routes, lamp, needed, total)
 
   var best = brightest(gels, routes, total), reached = total
-  mirror = 2 * wanted - total
+  mirror = 2 * needed - total
   if mirror != total
       and routes.get(mirror) == routes[total]
       and temperature.shifted(lamp, mirror) is not none {
@@ -274,7 +275,7 @@ fn best_match(gels: [Gel], routes: Routes, lamp: Kelvin, wanted: Int, total: Int
   }
 
   kelvin = temperature.shifted(lamp, reached) else panic("only totals in range were kept")
-  Match { stack: strongest_first(best, gels), kelvin, miss: reached - wanted }
+  Candidate { stack: strongest_first(best, gels), kelvin, miss: reached - needed }
 }
 
 fn strongest_first(pile: Pile, gels: [Gel]) -> List<Gel> {
@@ -302,7 +303,7 @@ fn brightest(gels: [Gel], routes: Routes, total: Int) -> Pile {
   var piles = Piles(), left = routes[total]
   piles[total] = Pile { picks: [], light: big.Integer.from_int(1) }
   prove every other: List<Gel> {
-    if is_rival(other, gels, total, left) { can_match(piles, gels, left, light_of(other)) }
+    if is_alternative(other, gels, total, left) { can_equal(piles, gels, left, light_of(other)) }
   } by {
     prove is_finished_by(other, piles, gels, left, light_of(other))
   }
@@ -314,8 +315,8 @@ fn brightest(gels: [Gel], routes: Routes, total: Int) -> Pile {
     }
 
     invariant every other: List<Gel> {
-      if is_rival(other, gels, total, routes[total]) {
-        can_match(piles, gels, left, light_of(other))
+      if is_alternative(other, gels, total, routes[total]) {
+        can_equal(piles, gels, left, light_of(other))
       }
     }
 
@@ -328,11 +329,11 @@ fn brightest(gels: [Gel], routes: Routes, total: Int) -> Pile {
     }
 
     prove every other: List<Gel> {
-      if is_rival(other, gels, total, routes[total]) {
-        can_match(thicker, gels, left, light_of(other))
+      if is_alternative(other, gels, total, routes[total]) {
+        can_equal(thicker, gels, left, light_of(other))
       }
     } by {
-      can_still_match(piles, thicker, gels, routes, left, light_of(other))
+      can_still_equal(piles, thicker, gels, routes, left, light_of(other))
     }
 
     piles = thicker
