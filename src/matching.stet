@@ -2,8 +2,8 @@
 part proofs/matching
 
 import big
-import ./stack { Gel, all_light, light_of }
-import ./stock { Picks, is_part_of }
+import ./stack { Gel, Picks, all_light, light_of, shift_of, stack_of }
+import ./stock { is_part_of }
 import ./temperature { InRange, Kelvin, to_mireds }
 
 pub const most_sheets = 4
@@ -14,14 +14,8 @@ pub type Thickness = Int where 0 <= it <= most_sheets
 // A stack may miss the target by `within` mireds, and have up to `sheets` sheets.
 pub data Goal { target: InRange, within: Tolerance, sheets: Thickness }
 
-pub spec fn stack_of(picks: [Int], gels: [Gel]) -> [Gel] {
-  picks.map(at => gels.get(at) else Gel { name: "", shift: 0, transmission: 0 })
-}
-
-spec fn shift_of(picks: [Int], gels: [Gel]) -> Int { stack_of(picks, gels).sum(gel => gel.shift) }
-
 spec fn distance_of(picks: [Int], gels: [Gel], lamp: Kelvin, goal: Goal) -> Int {
-  (shift_of(picks, gels) - (to_mireds(goal.target) - to_mireds(lamp))).abs()
+  (shift_of(stack_of(picks, gels)) - (to_mireds(goal.target) - to_mireds(lamp))).abs()
 }
 
 // The share of the light that a stack of up to four sheets passes, in units of 10^-72.
@@ -34,7 +28,7 @@ pub spec fn is_match(picks: [Int], gels: [Gel], lamp: Kelvin, goal: Goal) -> Boo
   is_in_list_order(picks, gels)
     and picks.size <= goal.sheets
     and distance_of(picks, gels, lamp, goal) <= goal.within
-    and temperature.shifted(lamp, shift_of(picks, gels)) is not none
+    and temperature.shifted(lamp, shift_of(stack_of(picks, gels))) is not none
     and every gel in stack_of(picks, gels) { gel.transmission > 0 }
 }
 

@@ -5,7 +5,9 @@
 part proofs/nearest
 
 import big
-import ./stack { Gel, kelvin_through, light_of }
+import ./stack {
+  Gel, Picks, is_cut_from, kelvin_through, light_of, shift_of, stack_of, strongest_first,
+}
 import ./temperature { InRange, Kelvin, to_mireds }
 
 // A stack and its result, which is `miss` mireds warmer than the target.
@@ -14,9 +16,9 @@ pub data Candidate { stack: List<Gel>, kelvin: InRange, miss: Int }
 // The fewest sheets that reach each total shift.
 type Routes = Map<Int, Int>
 
-// A stack that's being built, as positions in the gel list, and the product of its transmissions'
-// units. That's exact, since floats can't tell the light of close or very dark stacks apart.
-data Pile { picks: List<Int>, light: big.Integer }
+// A stack that's being built, and the product of its transmissions' units. That's exact, since
+// floats can't tell the light of close or very dark stacks apart.
+data Pile { picks: Picks, light: big.Integer }
 
 // Equally thick piles, by the shift that each has yet to make.
 type Piles = Map<Int, Pile>
@@ -25,12 +27,6 @@ type Piles = Map<Int, Pile>
 data Window { low: Int, high: Int }
 
 fn Window.has(self, total: Int) -> Bool { @low <= total <= @high }
-
-pub spec fn shift_of(stack: [Gel]) -> Int { stack.sum(gel => gel.shift) }
-
-pub spec fn is_cut_from(stack: [Gel], gels: [Gel]) -> Bool {
-  every gel in stack { gels.has(gel) }
-}
 
 // Returns the nearest stack, and then each one that's the nearest with fewer sheets than the one
 // before. A gel may be used any number of times. It's empty if no stack's result is in range.
@@ -275,21 +271,7 @@ fn best_candidate(gels: [Gel], routes: Routes, lamp: Kelvin, needed: Int, total:
   }
 
   kelvin = temperature.shifted(lamp, reached) else panic("only totals in range were kept")
-  Candidate { stack: strongest_first(best, gels), kelvin, miss: reached - needed }
-}
-
-fn strongest_first(pile: Pile, gels: [Gel]) -> List<Gel> {
-  proved require every at in pile.picks { 0 <= at < gels.size }
-
-  claim is_cut_from(result, gels) and result.size == pile.picks.size
-  claim shift_of(result) == shift_of(stack_of(pile, gels))
-  claim light_of(result) == light_of(stack_of(pile, gels))
-
-  var sheets = pile.picks.map(at => gels[at])
-  prove sheets == stack_of(pile, gels)
-  sheets.sort_by(gel => -gel.shift.abs())
-  proof stack.light_ignores_order(sheets, stack_of(pile, gels))
-  sheets
+  Candidate { stack: strongest_first(best.picks, gels), kelvin, miss: reached - needed }
 }
 
 // Of the thinnest stacks with this total, the one that passes the most light. It works back from

@@ -3,8 +3,8 @@ part proofs/plan
 
 import ./matching { Goal, are_best_stacks, beats, is_match }
 import ./portions { Choices }
-import ./stack { Gel }
-import ./stock { Picks, Stock, after_cutting, is_enough_for, is_part_of }
+import ./stack { Gel, Picks }
+import ./stock { Stock, after_cutting, is_enough_for, is_part_of }
 import ./supply { can_supply, falls_short, leaves_short, sheets_used, supplies, supplies_beside }
 import ./temperature { Kelvin, LampKelvin }
 

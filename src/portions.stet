@@ -2,7 +2,8 @@
 //
 // That's a linear program, which is solved here in floats by the simplex method. The answer is only
 // advice to the search in supply, so a rounding error can't change a plan.
-import ./stock { Picks, Stock }
+import ./stack { Picks }
+import ./stock { Stock }
 
 // The stacks that each lamp may take.
 pub type Choices = List<List<Picks>>

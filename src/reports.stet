@@ -3,11 +3,12 @@ import printf
 import unicode
 import ./figures { kelvin, measured, percent, signed, stops, written }
 import ./light { Amount, Throw }
-import ./matching { Goal, stack_of }
+import ./matching { Goal }
 import ./plan { Lamp, Outcome, Plan }
-import ./nearest { is_cut_from, shift_of }
-import ./stack { Gel, kelvin_through, share_passed, total_shift }
-import ./stock { Picks }
+import ./nearest
+import ./stack {
+  Gel, is_cut_from, kelvin_through, share_passed, shift_of, strongest_first, total_shift,
+}
 import ./temperature { InRange, Kelvin, to_mireds }
 
 fn passes(gels: [Gel]) -> Text { percent(share_passed(gels)) }
@@ -163,12 +164,12 @@ pub data LampRow {
 pub fn lamp_row(gels: [Gel], lamp: Kelvin, target: InRange, outcome: Outcome) -> LampRow {
   // The figures are the ones that `through` works out for the stack that the row names.
   claim if outcome is :matched(picks) {
-    describes_lamp(result, stack_to_name(picks, gels), lamp, to_mireds(target) - to_mireds(lamp))
+    describes_lamp(result, strongest_first(picks, gels), lamp, to_mireds(target) - to_mireds(lamp))
   }
 
   match outcome {
     :matched(picks) => {
-      stacked = stack_to_name(picks, gels)
+      stacked = strongest_first(picks, gels)
       LampRow {
         kelvin: kelvin(kelvin_through(lamp, stacked) else panic("a match's result is in range")),
         miss: signed(matching.miss(lamp, total_shift(stacked), target)),
@@ -180,15 +181,6 @@ pub fn lamp_row(gels: [Gel], lamp: Kelvin, target: InRange, outcome: Outcome) ->
     :out_of_stock => LampRow { stack: out_of_stock_label }
     :no_match => LampRow { stack: no_match_label }
   }
-}
-
-// The strongest gel comes first, and equally strong ones stay in the list's order.
-pub fn stack_to_name(picks: Picks, gels: [Gel]) -> List<Gel> {
-  claim is_permutation(result, stack_of(picks, gels))
-
-  stacked = picks.map(at => gels[at])
-  prove stacked == stack_of(picks, gels)
-  stacked.sorted_by(gel => -gel.shift.abs())
 }
 
 spec fn describes_lamp(row: LampRow, gels: [Gel], lamp: Kelvin, needed: Int) -> Bool {

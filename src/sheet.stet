@@ -7,7 +7,7 @@ import ./lamp_color
 import ./picture { Area, Picture, letter_pitch, ppm_header }
 import ./plan { Lamp, Outcome }
 import ./reports
-import ./stack { Gel, Share, kelvin_through, share_passed, total_shift }
+import ./stack { Gel, Share, kelvin_through, share_passed, strongest_first, total_shift }
 import ./temperature { InRange, Kelvin, LampKelvin }
 
 pub type Row {
@@ -66,8 +66,7 @@ fn planned_row(gels: [Gel], name: Str, lamp: LampKelvin, outcome: Outcome) -> Ro
 
   match outcome {
     :matched(picks) => {
-      Row.of(lamp, reports.stack_to_name(picks, gels), name)
-        else panic("a match's result is in range")
+      Row.of(lamp, strongest_first(picks, gels), name) else panic("a match's result is in range")
     }
     :out_of_stock => Row.unmatched(lamp, name, reports.out_of_stock_label)
     :no_match => Row.unmatched(lamp, name, reports.no_match_label)

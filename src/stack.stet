@@ -15,6 +15,33 @@ pub const all_light = Fraction(1).units
 
 pub data Gel { name: Text, shift: Shift, transmission: Transmission }
 
+// A stack, as the position of each sheet's gel in the list.
+pub type Picks = List<Int>
+
+pub spec fn stack_of(picks: [Int], gels: [Gel]) -> [Gel] {
+  picks.map(at => gels.get(at) else Gel { name: "", shift: 0, transmission: 0 })
+}
+
+pub spec fn shift_of(stack: [Gel]) -> Int { stack.sum(gel => gel.shift) }
+
+pub spec fn is_cut_from(stack: [Gel], gels: [Gel]) -> Bool {
+  every gel in stack { gels.has(gel) }
+}
+
+// The picked gels, in the order in which they're shown. Ties stay in the order of the picks.
+pub fn strongest_first(picks: Picks, gels: [Gel]) -> List<Gel> {
+  claim is_permutation(result, stack_of(picks, gels))
+  claim is_cut_from(result, gels) and result.size == picks.size
+  claim shift_of(result) == shift_of(stack_of(picks, gels))
+  claim light_of(result) == light_of(stack_of(picks, gels))
+
+  var sheets = picks.map(at => gels[at])
+  prove sheets == stack_of(picks, gels)
+  sheets.sort_by(gel => -gel.shift.abs())
+  proof light_ignores_order(sheets, stack_of(picks, gels))
+  sheets
+}
+
 pub fn total_shift(stack: [Gel]) -> Int {
   claim result == stack.sum(gel => gel.shift)
 
@@ -153,7 +180,7 @@ pub proof fn gelled_is_at_most_bare(share: Share, amount: F64) {
   )
 }
 
-pub proof fn light_ignores_order(a: [Gel], b: [Gel]) {
+proof fn light_ignores_order(a: [Gel], b: [Gel]) {
   require is_permutation(a, b)
 
   claim light_of(a) == light_of(b)

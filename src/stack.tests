@@ -17,6 +17,13 @@ test "only the whole stack's result has to be in range" {
   expect kelvin_through(3_200, [full_blue, full_blue, half_orange]) == 6_757
 }
 
+test "the strongest gel is shown first, whichever way it shifts, and ties keep their order" {
+  full_orange = Gel { ..half_orange, name: "Full CTO", shift: 137 }
+  gels = [half_orange, full_orange, full_blue]
+  expect strongest_first([0, 1, 2], gels) == [full_orange, full_blue, half_orange]
+  expect strongest_first([2, 0, 1], gels) == [full_blue, full_orange, half_orange]
+}
+
 test "transmissions multiply" {
   expect value_of(share_passed([]).percent()) == 100
   expect value_of(share_passed([full_blue, half_orange]).percent()) == 24.14

@@ -7,7 +7,8 @@
 part proofs/supply
 
 import ./portions { Choices, Portion, Split }
-import ./stock { Picks, Stock, after_cutting, can_cut, is_enough_for, is_left_after, is_part_of }
+import ./stack { Picks }
+import ./stock { Stock, after_cutting, can_cut, is_enough_for, is_left_after, is_part_of }
 
 // For a sheet of each gel. None is negative, and a roll's is 0.
 type Prices = List<Int>

@@ -82,15 +82,11 @@ spec fn is_within(routes: Routes, window: Window) -> Bool {
   every total, _ in routes { window.low <= total <= window.high }
 }
 
-spec fn stack_of(pile: Pile, gels: [Gel]) -> [Gel] {
-  pile.picks.map(at => gels.get(at) else Gel { name: "", shift: 0, transmission: 0 })
-}
-
 spec fn is_pile(pile: Pile, gels: [Gel], shift: Int, sheets: Int) -> Bool {
   (every at in pile.picks { 0 <= at < gels.size })
     and pile.picks.size == sheets
-    and shift_of(stack_of(pile, gels)) == shift
-    and pile.light.value() == light_of(stack_of(pile, gels))
+    and shift_of(stack_of(pile.picks, gels)) == shift
+    and pile.light.value() == light_of(stack_of(pile.picks, gels))
 }
 
 // The pile is one of `piles` with one more gel.
@@ -226,8 +222,8 @@ proof fn pile_grows(pile: Pile, rest: Int, piles: Piles, gels: [Gel], total: Int
   claim is_pile(pile, gels, total - rest, sheets)
 
   gel = gels[pile.picks[pile.picks.size - 1]]
-  under = stack_of(piles[rest + gel.shift], gels)
-  prove stack_of(pile, gels) == under + [gel]
+  under = stack_of(piles[rest + gel.shift].picks, gels)
+  prove stack_of(pile.picks, gels) == under + [gel]
 }
 
 proof fn can_still_equal(
