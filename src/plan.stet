@@ -2,9 +2,8 @@
 part proofs/plan
 
 import ./matching { Goal, are_best_stacks, beats, is_match }
-import ./portions { Choices }
 import ./stack { Gel, Picks }
-import ./stock { Stock, after_cutting, is_enough_for, is_part_of }
+import ./stock { Choices, Stock, after_cutting, is_enough_for, is_part_of }
 import ./supply { can_supply, falls_short, leaves_short, sheets_used, supplies, supplies_beside }
 import ./temperature { Kelvin, LampKelvin }
 
@@ -175,6 +174,10 @@ fn lamps_to_match(choices: Choices, stock: Stock, shifts: [Int]) -> List<Int> {
   matched
 }
 
+// How fast the runs of stacks grow in `best_affordable`. Any number from 1 up will do, and only
+// changes the speed.
+const run_growth = 4
+
 // A lamp's best stack that leaves enough for the `later` lamps. One of them is known to.
 fn best_affordable(
   choices: Choices,
@@ -194,7 +197,7 @@ fn best_affordable(
     // No stack is passed over unless it has been ruled out.
     invariant every tried in stacks[..low] { leaves_short(tried, choices, later, stock) }
 
-    middle = min(4 * low + 1, (low + high) / 2)
+    middle = min(run_growth * low + 1, (low + high) / 2)
     if can_supply(stacks[low..middle], choices, later, stock, shifts) {
       high = middle
     } else {

@@ -3,10 +3,25 @@
 // That's a linear program, which is solved here in floats by the simplex method. The answer is only
 // advice to the search in supply, so a rounding error can't change a plan.
 import ./stack { Picks }
-import ./stock { Stock }
+import ./stock { Choices, Stock }
 
-// The stacks that each lamp may take.
-pub type Choices = List<List<Picks>>
+// These allow for the floats' errors, and each has to stay far below the next. With poor ones, the
+// search may be slow, never end or panic.
+
+// A row that changes more slowly than this is left as it is, to save time.
+const negligible_rate = 1e-12
+
+// A gain, a rate or a shortfall that's smaller than this is taken as 0.
+const rounding_error = 1e-9
+
+// Each limit is raised by one to three times this much.
+const trace_size = 1e-7
+
+// A smaller portion comes only from the traces.
+const least_portion = 1e-4
+
+// A gel with less than this share of a sheet to spare is used up.
+const least_spare = 0.01
 
 pub data Portion { lamp: Int, picks: Picks, amount: F64 }
 
@@ -21,10 +36,8 @@ pub fn Split.uses_up(self, gel: Int, stock: Stock) -> Bool {
     spare -= portion.amount * F64(portion.picks.count(at => at == gel))
   }
 
-  spare < 0.01
+  spare < least_spare
 }
-
-const rounding_error = 1e-9
 
 pub fn split(choices: Choices, stock: Stock) -> Split {
   var tableau = Tableau(choices.size, stock), lamp = 0, idle_lamps = 0
@@ -69,15 +82,12 @@ fn Tableau.new(lamps: Size, stock: Stock) -> Tableau {
 }
 
 // Each limit is raised by a different trace. Otherwise ties could send the steps round in a circle.
-fn trace_for(limit: Int) -> F64 { 1e-7 * (2 + F64(limit + 1).sin()) }
+fn trace_for(limit: Int) -> F64 { trace_size * (2 + F64(limit + 1).sin()) }
 
 fn Row.portion(self) -> Portion? {
   (lamp, picks) = try @stack
   if @amount < least_portion { none } else { Portion { lamp, picks, amount: @amount } }
 }
-
-// Anything less comes from the traces.
-const least_portion = 1e-4
 
 // Brings in the lamp's cheapest stack, if that would serve more.
 fn Tableau.try_stacks(edit self, lamp: Int, stacks: [Picks], stock: Stock) -> Bool {
@@ -119,7 +129,7 @@ fn Tableau.step(edit self, limits: [Int], gain: F64, take stack: (Int, Picks)?) 
   }
 
   for at, rate in rates {
-    if rate.abs() > 1e-12 { @rows[at].subtract(entering, rate) }
+    if rate.abs() > negligible_rate { @rows[at].subtract(entering, rate) }
   }
 
   for column, limit in @columns { @values[limit] += gain * entering.weights[column] }

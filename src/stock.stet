@@ -1,9 +1,13 @@
 // The sheets that are left of each gel.
+import ./stack { Picks }
 
 pub type Sheets = Int where it >= 0
 
 // In the order of the gel list, with none for an endless roll.
 pub type Stock = List<Sheets?>
+
+// The stacks that each lamp may take.
+pub type Choices = List<List<Picks>>
 
 // Whether `whole` has every sheet of `part`.
 pub spec fn is_part_of(part: [Int], whole: [Int]) -> Bool {

@@ -6,9 +6,20 @@
 // is checked in whole numbers, so the portions only change the speed.
 part proofs/supply
 
-import ./portions { Choices, Portion, Split }
+import ./portions { Portion, Split }
 import ./stack { Picks }
-import ./stock { Stock, after_cutting, can_cut, is_enough_for, is_left_after, is_part_of }
+import ./stock { Choices, Stock, after_cutting, can_cut, is_enough_for, is_left_after, is_part_of }
+
+// How long the search's first turn is. Any number from 1 up will do, and only changes the speed.
+const first_turn_steps = 30
+
+// Is added to each pair's weight, so that pairs with none are still ranked. It only changes the
+// speed.
+const least_weight = 0.001
+
+// The price of a sheet that would serve a whole lamp. With a much lower one, rounding could hide a
+// shortage and make `pair_to_settle` panic. A much higher one could overflow.
+const top_price = 1_000_000_000
 
 // For a sheet of each gel. None is negative, and a roll's is 0.
 type Prices = List<Int>
@@ -86,7 +97,7 @@ pub fn can_supply(
 
   // Either order of pairs is very slow on some stocks, but seldom on the same ones. So they take
   // turns, which grow until one is long enough.
-  var steps = 30
+  var steps = first_turn_steps
   spec at_first = usable
   loop {
     guide.steps_left = steps
@@ -188,7 +199,7 @@ fn pair_to_settle(split: Split, stock: Stock, weights: [F64]) -> Pair {
   chosen = amounts.entry_list().max_by(entry => {
     // A taped pair has no weight.
     weight = min(weights.get(entry.key.0) else 0, weights.get(entry.key.1) else 0)
-    (weight + 0.001) * (entry.value - entry.value.round()).abs()
+    (weight + least_weight) * (entry.value - entry.value.round()).abs()
   })
 
   chosen?.key else panic("portions with one scarce sheet each are whole, so they settle it")
@@ -237,7 +248,11 @@ fn prices_for(scarcity: [F64], stock: Stock) -> Prices {
   claim are_prices(result, stock)
 
   List.filled_by(stock.size, gel => {
-    if stock[gel] is none { 0 } else { (scarcity[gel] * 1e9).to_int_clamped(0, 1_000_000_000) }
+    if stock[gel] is none {
+      0
+    } else {
+      (scarcity[gel] * F64(top_price)).to_int_clamped(0, top_price)
+    }
   })
 }
 
