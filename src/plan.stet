@@ -4,7 +4,7 @@ part proofs/plan
 import ./matching { Goal, are_best_stacks, beats, is_match }
 import ./stack { Gel, Picks }
 import ./stock { Choices, Stock, after_cutting, is_enough_for, is_part_of }
-import ./supply { can_supply, falls_short, leaves_short, sheets_used, supplies, supplies_beside }
+import ./supply { Taken, can_supply, is_short, is_supply, sheets_in }
 import ./temperature { Kelvin, LampKelvin }
 
 pub data Lamp { name: Text, kelvin: LampKelvin }
@@ -136,7 +136,8 @@ pub fn make(gels: [Gel], stock: Stock, lamps: [Kelvin], goal: Goal) -> Plan {
     }
 
     if matched.has(lamp) {
-      picks = best_affordable(choices, lamp, matched.filter(later => later > lamp), left, shifts)
+      later = choices_for(matched.filter(other => other > lamp), choices)
+      picks = best_affordable(stacks, later, left, shifts)
       proof first_affordable_is_unbeaten(
         picks, outcomes, left, choices, matched, gels, stock, lamps, goal,
       )
@@ -164,48 +165,46 @@ fn lamps_to_match(choices: Choices, stock: Stock, shifts: [Int]) -> List<Int> {
 
   var matched = List<Int>()
   for lamp in 0..choices.size {
-    if can_supply(choices[lamp], choices, matched, stock, shifts) {
-      matched.push(lamp)
-    } else {
-      proof every_choice_falls_short(choices, matched, lamp, stock)
-    }
+    if can_supply(choices_for(copy matched + [lamp], choices), stock, shifts) { matched.push(lamp) }
   }
 
   matched
+}
+
+// These lamps' stacks are only borrowed, since a long gel list gives millions of them.
+fn choices_for(lamps: [Int], choices: Choices) -> List<[Picks]> {
+  claim result == choices_of(lamps, choices)
+
+  lamps.map(lamp => choices[lamp][..])
 }
 
 // How fast the runs of stacks grow in `best_affordable`. Any number from 1 up will do, and only
 // changes the speed.
 const run_growth = 4
 
-// A lamp's best stack that leaves enough for the `later` lamps. One of them is known to.
-fn best_affordable(
-  choices: Choices,
-  lamp: Int,
-  later: [Int],
-  stock: Stock,
-  shifts: [Int],
-) -> Picks {
-  claim is_first_affordable(result, choices, lamp, later, stock)
+// The first of a lamp's stacks that leaves enough for the `later` lamps. One of them is known to.
+fn best_affordable(ranked: [Picks], later: [[Picks]], stock: Stock, shifts: [Int]) -> Picks {
+  claim is_first_affordable(result, ranked, later, stock)
 
-  stacks = supply.in_stock(choices[lamp], stock)
+  stacks = supply.in_stock(ranked, stock)
 
   // One search rules out a whole run of stacks. The runs start short, since the very best often
   // will do.
   var low = 0, high = stacks.size
   while high - low > 1 {
     // No stack is passed over unless it has been ruled out.
-    invariant every tried in stacks[..low] { leaves_short(tried, choices, later, stock) }
+    invariant every tried in stacks[..low] { is_short(later + [[tried]], stock) }
 
     middle = min(run_growth * low + 1, (low + high) / 2)
-    if can_supply(stacks[low..middle], choices, later, stock, shifts) {
+    if can_supply(later + [stacks[low..middle]], stock, shifts) {
       high = middle
     } else {
+      proof each_of_run_is_short(stacks[low..middle], later, stock)
       low = middle
     }
   }
 
   best = stacks.get(low) else panic("the stock was found to supply all of these lamps")
-  proof first_in_stock_is_first(choices, lamp, later, stock, low)
+  proof first_in_stock_is_first(ranked, later, stock, low)
   best
 }

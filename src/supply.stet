@@ -8,7 +8,7 @@ part proofs/supply
 
 import ./portions { Portion, Split }
 import ./stack { Picks }
-import ./stock { Choices, Stock, after_cutting, can_cut, is_enough_for, is_left_after, is_part_of }
+import ./stock { Choices, Stock, after_cutting, can_cut, is_enough_for, is_left_after }
 
 // How long the search's first turn is. Any number from 1 up will do, and only changes the speed.
 const first_turn_steps = 30
@@ -38,58 +38,30 @@ type Guide {
   steps_left: Int = 0,
 }
 
-pub spec fn stack_for(stacks: [Picks], lamp: Int) -> [Int] { stacks.get(lamp) else [] }
+pub spec fn sheets_in(taken: [Picks], gel: Int) -> Int { taken.sum(picks => picks.count_of(gel)) }
 
-pub spec fn sheets_used(stacks: [Picks], lamps: [Int], gel: Int) -> Int {
-  lamps.sum(lamp => stack_for(stacks, lamp).count_of(gel))
-}
-
-// These lamps' stacks are in stock, and each has all the sheets of one of its lamp's choices.
-pub spec fn supplies(stacks: [Picks], choices: Choices, lamps: [Int], stock: Stock) -> Bool {
-  (every lamp in lamps {
-    0 <= lamp < choices.size
-      and any picks in choices[lamp] { is_part_of(picks, stack_for(stacks, lamp)) }
-  })
+// Each lamp has taken one of its choices, and the stock has them all.
+pub spec fn is_supply(taken: [Picks], choices: [[Picks]], stock: Stock) -> Bool {
+  taken.size == choices.size
+    and (every lamp, picks in taken { choices[lamp].has(picks) })
     and every gel, sheets in stock {
-      if sheets is some(left) { sheets_used(stacks, lamps, gel) <= left }
+      if sheets is some(left) { sheets_in(taken, gel) <= left }
     }
 }
 
-pub spec fn falls_short(choices: Choices, lamps: [Int], stock: Stock) -> Bool {
-  every stacks: List<Picks> { not supplies(stacks, choices, lamps, stock) }
+// A stack for each lamp. Unlike a plain List's, an `every` over this has no limit on its size.
+pub spec data Taken { stacks: List<Picks> }
+
+// There's no supply for these lamps.
+pub spec fn is_short(choices: [[Picks]], stock: Stock) -> Bool {
+  every taken: Taken { not is_supply(taken.stacks, choices, stock) }
 }
 
-// What's left after this stack can't supply the other lamps.
-pub spec fn leaves_short(picks: [Int], choices: Choices, others: [Int], stock: Stock) -> Bool {
-  every stacks: List<Picks> { not supplies_beside(picks, stacks, choices, others, stock) }
-}
+// Whether each lamp can have one of its choices. The gels' `shifts` only change the speed.
+pub fn can_supply(choices: [[Picks]], stock: Stock, shifts: [Int]) -> Bool {
+  claim result or is_short(choices, stock)
 
-pub spec fn supplies_beside(
-  picks: [Int],
-  stacks: [Picks],
-  choices: Choices,
-  others: [Int],
-  stock: Stock,
-) -> Bool {
-  supplies(stacks, choices, others, stock) and every gel, sheets in stock {
-    if sheets is some(left) {
-      picks.count_of(gel) + sheets_used(stacks, others, gel) <= left
-    }
-  }
-}
-
-// Whether one lamp can have any of `stacks`, and leave enough for the `others`, which are positions
-// in `choices`. The gels' `shifts` only change the speed.
-pub fn can_supply(
-  stacks: [Picks],
-  choices: Choices,
-  others: [Int],
-  stock: Stock,
-  shifts: [Int],
-) -> Bool {
-  claim result or every picks in stacks { leaves_short(picks, choices, others, stock) }
-
-  var usable = others.map(lamp => in_stock(choices[lamp], stock)) + [in_stock(stacks, stock)]
+  var usable = choices.map(stacks => in_stock(stacks, stock))
   var guide = Guide {
     strength: shifts.map(shift => F64(shift.abs())),
     blame: List.filled(stock.size, 0.0),
@@ -104,7 +76,7 @@ pub fn can_supply(
     match search(edit usable, stock, edit guide) {
       :enough => return true
       :short => {
-        proof short_leaves_short(at_first, stacks, choices, others, stock)
+        proof short_in_stock_is_short(at_first, choices, stock)
         return false
       }
       :unsure => {}

@@ -13,9 +13,7 @@ fn can_supply_slowly(choices: [List<Picks>], taken: [Int], sheets: Stock) -> Boo
 
 // Whether each of these lamps can have a stack. The gels' shifts are made up.
 fn can_supply_all(choices: Choices, stock: Stock) -> Bool {
-  first = choices.first() else return true
-  others = List.filled_by(choices.size - 1, at => at + 1)
-  can_supply(first, choices, others, stock, List.filled_by(stock.size, gel => 10 * gel))
+  can_supply(choices.map(stacks => stacks[..]), stock, List.filled_by(stock.size, gel => 10 * gel))
 }
 
 type Position = Int where 0 <= it <= 4

@@ -12,41 +12,62 @@ spec fn rises_within(lamps: [Int], low: Int, high: Int) -> Bool {
   }
 }
 
-spec fn is_taken_or_short(lamp: Int, matched: [Int], choices: Choices, stock: Stock) -> Bool {
-  matched.has(lamp)
-    or falls_short(choices, matched.filter(earlier => earlier < lamp) + [lamp], stock)
+spec fn choices_of(lamps: [Int], choices: Choices) -> [[Picks]] {
+  lamps.map(lamp => choices.get(lamp) else [])
 }
 
-spec fn is_first_affordable(
-  picks: Picks,
-  choices: Choices,
-  lamp: Int,
-  later: [Int],
-  stock: Stock,
-) -> Bool {
-  0 <= lamp < choices.size and is_enough_for(stock, picks) and any at, listed in choices[lamp] {
-    listed == picks
-      and every tried in choices[lamp][..at] { leaves_short(tried, choices, later, stock) }
+spec fn is_taken_or_short(lamp: Int, matched: [Int], choices: Choices, stock: Stock) -> Bool {
+  matched.has(lamp)
+    or is_short(choices_of(matched.filter(earlier => earlier < lamp) + [lamp], choices), stock)
+}
+
+// The stack is in stock, and with any that's ranked above it, the stock is short for the `later`
+// lamps.
+spec fn is_first_affordable(picks: Picks, ranked: [Picks], later: [[Picks]], stock: Stock) -> Bool {
+  is_enough_for(stock, picks) and any at, listed in ranked {
+    listed == picks and every tried in ranked[..at] { is_short(later + [[tried]], stock) }
   }
 }
 
-proof fn every_choice_falls_short(choices: Choices, others: [Int], lamp: Int, stock: Stock) {
-  require 0 <= lamp < choices.size
-  require every picks in choices[lamp] { leaves_short(picks, choices, others, stock) }
+proof fn each_of_run_is_short(run: [Picks], later: [[Picks]], stock: Stock) {
+  require is_short(later + [run], stock)
 
-  claim falls_short(choices, others + [lamp], stock)
+  claim every tried in run { is_short(later + [[tried]], stock) }
+
+  prove every tried in run {
+    every taken: Taken { not is_supply(taken.stacks, later + [[tried]], stock) }
+  } by {
+    prove not is_supply(taken.stacks, later + [run], stock)
+  }
 }
 
-// The stacks that aren't in stock leave the later lamps short too.
-proof fn first_in_stock_is_first(choices: Choices, lamp: Int, later: [Int], stock: Stock, at: Int) {
-  require 0 <= lamp < choices.size
-
-  spec stacks = choices[lamp].filter(picks => is_enough_for(stock, picks))
+// The stock is short too with a stack that it doesn't have.
+proof fn first_in_stock_is_first(ranked: [Picks], later: [[Picks]], stock: Stock, at: Int) {
+  spec stacks = ranked.filter(picks => is_enough_for(stock, picks))
 
   require 0 <= at < stacks.size
-  require every tried in stacks[..at] { leaves_short(tried, choices, later, stock) }
+  require every tried in stacks[..at] { is_short(later + [[tried]], stock) }
 
-  claim is_first_affordable(stacks[at], choices, lamp, later, stock)
+  claim is_first_affordable(stacks[at], ranked, later, stock)
+
+  prove every tried in ranked {
+    if not is_enough_for(stock, tried) { is_short(later + [[tried]], stock) }
+  } by {
+    unstocked_is_short(tried, later, stock)
+  }
+}
+
+proof fn unstocked_is_short(tried: Picks, later: [[Picks]], stock: Stock) {
+  require not is_enough_for(stock, tried)
+
+  claim is_short(later + [[tried]], stock)
+
+  prove every taken: Taken { not is_supply(taken.stacks, later + [[tried]], stock) } by {
+    if is_supply(taken.stacks, later + [[tried]], stock) {
+      supply.each_is_in_stock(taken.stacks, stock)
+      prove taken.stacks[later.size] == tried
+    }
+  }
 }
 
 spec fn matches_each(
@@ -90,7 +111,7 @@ proof fn no_rival_matches_next(
   goal: Goal,
 ) {
   require are_best_choices(choices, gels, lamps, goal) and earlier.size < lamps.size
-  require rises_within(matched, 0, lamps.size)
+  require rises_within(matched, 0, lamps.size) and gels.size <= Size.max_items()
   require every at, outcome in earlier { (outcome is :matched(_)) == matched.has(at) }
   require not matched.has(earlier.size) and is_taken_or_short(earlier.size, matched, choices, stock)
 
@@ -103,16 +124,28 @@ proof fn no_rival_matches_next(
     if is_rival(rival, lamps, stock)
         and matches_all(rival, earlier, gels, lamps, goal)
         and is_match(rival[lamp], gels, lamps[lamp], goal) {
-      supplies(rival, choices, to_match, stock)
+      not is_short(choices_of(to_match, choices), stock)
     }
   } by {
     prove matches_each(rival, to_match, gels, lamps, goal)
     rival_supplies(rival, to_match, 0, choices, gels, stock, lamps, goal)
+    taken = Taken { stacks: parts_for(to_match, rival, choices) }
+    prove is_supply(taken.stacks, choices_of(to_match, choices), stock)
   }
 }
 
-// A rival supplies any lamps from `low` on that it matches, with no more than its sheets from
-// there.
+// One of a lamp's choices that's part of the rival's stack for it.
+spec fn part_for(lamp: Int, rival: [Picks], choices: Choices) -> Picks {
+  (choices.get(lamp) else []).first_where(picks => is_part_of(picks, rival.get(lamp) else []))
+    else []
+}
+
+spec fn parts_for(lamps: [Int], rival: [Picks], choices: Choices) -> [Picks] {
+  lamps.map(lamp => part_for(lamp, rival, choices))
+}
+
+// Parts of a rival's stacks supply any lamps from `low` on that it matches, with no more than its
+// sheets from there.
 proof fn rival_supplies(
   rival: List<Picks>,
   some_lamps: [Int],
@@ -125,27 +158,43 @@ proof fn rival_supplies(
 ) {
   require are_best_choices(choices, gels, lamps, goal) and is_rival(rival, lamps, stock)
   require 0 <= low <= lamps.size and rises_within(some_lamps, low, lamps.size)
-  require matches_each(rival, some_lamps, gels, lamps, goal)
+  require matches_each(rival, some_lamps, gels, lamps, goal) and gels.size <= Size.max_items()
 
-  claim supplies(rival, choices, some_lamps, stock)
+  claim is_supply(parts_for(some_lamps, rival, choices), choices_of(some_lamps, choices), stock)
   claim every gel in 0..stock.size {
-    sheets_used(rival, some_lamps, gel) <= rival[low..].sum(picks => picks.count_of(gel))
+    sheets_in(parts_for(some_lamps, rival, choices), gel)
+      <= rival[low..].sum(picks => picks.count_of(gel))
   }
 
   prove every gel in 0..stock.size {
-    sheets_used(rival, some_lamps, gel) <= rival[low..].sum(picks => picks.count_of(gel))
+    sheets_in(parts_for(some_lamps, rival, choices), gel)
+      <= rival[low..].sum(picks => picks.count_of(gel))
   } by {
-    some_use_no_more(rival, some_lamps, low, rival.size, gel)
+    some_use_no_more(rival, some_lamps, choices, low, rival.size, gel)
   }
+
+  prove every lamp in some_lamps { choices[lamp].has(part_for(lamp, rival, choices)) } by {
+    prove matching.has_stand_in(choices[lamp], rival[lamp], gels, lamps[lamp], goal)
+  }
+
+  prove is_supply(parts_for(some_lamps, rival, choices), choices_of(some_lamps, choices), stock)
 }
 
-proof fn some_use_no_more(rival: [Picks], some_lamps: [Int], low: Int, high: Int, gel: Int) {
+proof fn some_use_no_more(
+  rival: [Picks],
+  some_lamps: [Int],
+  choices: Choices,
+  low: Int,
+  high: Int,
+  gel: Int,
+) {
   require 0 <= low <= high <= rival.size and rises_within(some_lamps, low, high)
 
-  claim sheets_used(rival, some_lamps, gel) <= rival[low..high].sum(picks => picks.count_of(gel))
+  claim sheets_in(parts_for(some_lamps, rival, choices), gel)
+    <= rival[low..high].sum(picks => picks.count_of(gel))
 
   if some_lamps.last() is some(last) {
-    some_use_no_more(rival, some_lamps[..some_lamps.size - 1], low, last, gel)
+    some_use_no_more(rival, some_lamps[..some_lamps.size - 1], choices, low, last, gel)
   }
 }
 
@@ -174,11 +223,11 @@ proof fn first_affordable_is_unbeaten(
 ) {
   require are_best_choices(choices, gels, lamps, goal) and adds_up(earlier, left, stock)
   require rises_within(matched, 0, lamps.size) and matched.has(earlier.size)
+  require gels.size <= Size.max_items()
   require is_first_affordable(
     picks,
-    choices,
-    earlier.size,
-    matched.filter(later => later > earlier.size),
+    choices[earlier.size],
+    choices_of(matched.filter(later => later > earlier.size), choices),
     left,
   )
 
@@ -186,6 +235,7 @@ proof fn first_affordable_is_unbeaten(
 
   lamp = earlier.size
   others = matched.filter(later => later > lamp)
+  prove rises_within(others, lamp + 1, lamps.size)
   prove every rival: List<Picks> {
     if is_rival(rival, lamps, stock)
         and matches_each(rival, matched, gels, lamps, goal)
@@ -193,28 +243,40 @@ proof fn first_affordable_is_unbeaten(
       not beats(rival[lamp], picks, gels, lamps[lamp], goal)
     }
   } by {
+    prove matches_each(rival, others, gels, lamps, goal)
     rival_supplies(rival, others, lamp + 1, choices, gels, stock, lamps, goal)
     if choices[lamp].find_where(
       listed => is_part_of(listed, rival[lamp])
         and not beats(rival[lamp], listed, gels, lamps[lamp], goal)
     ) is some(at) {
       stand_in = choices[lamp][at]
-      part_is_affordable(stand_in, rival, earlier, left, choices, others, stock, lamps)
+      parts = parts_for(others, rival, choices)
+      part_is_affordable(
+        stand_in,
+        parts,
+        choices_of(others, choices),
+        rival,
+        earlier,
+        left,
+        stock,
+        lamps,
+      )
 
       // Only stacks that leave the others short were passed over.
-      prove not leaves_short(stand_in, choices, others, left)
+      prove not is_short(choices_of(others, choices) + [[stand_in]], left)
       prove not beats(stand_in, picks, gels, lamps[lamp], goal)
     }
   }
 }
 
+// What's left has this part of the rival's next stack, beside the `parts` for the `later` lamps.
 proof fn part_is_affordable(
   part: Picks,
+  parts: [Picks],
+  later: [[Picks]],
   rival: List<Picks>,
   earlier: [Outcome],
   left: Stock,
-  choices: Choices,
-  others: [Int],
   stock: Stock,
   lamps: [Kelvin],
 ) {
@@ -222,16 +284,19 @@ proof fn part_is_affordable(
     and has_same_stacks(rival, earlier)
     and adds_up(earlier, left, stock)
   require earlier.size < rival.size and is_part_of(part, rival[earlier.size])
-  require supplies(rival, choices, others, stock)
+  require is_supply(parts, later, stock)
   require every gel in 0..stock.size {
-    sheets_used(rival, others, gel) <= rival[earlier.size + 1..].sum(picks => picks.count_of(gel))
+    sheets_in(parts, gel) <= rival[earlier.size + 1..].sum(picks => picks.count_of(gel))
   }
 
-  claim supplies_beside(part, rival, choices, others, left)
+  claim not is_short(later + [[part]], left)
 
   prove every gel, sheets in left {
-    if sheets is some(rest) { part.count_of(gel) + sheets_used(rival, others, gel) <= rest }
+    if sheets is some(rest) { sheets_in(parts + [part], gel) <= rest }
   } by {
     same_stacks_take_as_much(rival, earlier, gel)
   }
+
+  taken = Taken { stacks: parts + [part] }
+  prove is_supply(taken.stacks, later + [[part]], left)
 }

@@ -1,24 +1,9 @@
 // Why the search for a supply never gives up on one that exists.
 part of supply
 
-spec fn sheets_in(taken: [Picks], gel: Int) -> Int { taken.sum(picks => picks.count_of(gel)) }
-
-// Each lamp has taken one of its stacks, and the stock has them all.
-spec fn serves(taken: [Picks], usable: [List<Picks>], stock: Stock) -> Bool {
-  taken.size == usable.size
-    and (every lamp, picks in taken { usable[lamp].has(picks) })
-    and every gel, sheets in stock {
-      if sheets is some(left) { sheets_in(taken, gel) <= left }
-    }
-}
-
-spec fn is_short(usable: [List<Picks>], stock: Stock) -> Bool {
-  every taken: List<Picks> { not serves(taken, usable, stock) }
-}
-
 spec fn keeps_supplies(usable: [List<Picks>], before: [List<Picks>], stock: Stock) -> Bool {
-  every taken: List<Picks> {
-    if serves(taken, before, stock) { serves(taken, usable, stock) }
+  every taken: Taken {
+    if is_supply(taken.stacks, before, stock) { is_supply(taken.stacks, usable, stock) }
   }
 }
 
@@ -39,72 +24,22 @@ spec fn keeps_all_in_stock(kept: [Picks], stacks: [Picks], stock: Stock) -> Bool
   }
 }
 
-// The last lamp is the one that may have `stacks`.
-spec fn has_all_in_stock(
-  usable: [List<Picks>],
-  stacks: [Picks],
-  choices: Choices,
-  others: [Int],
-  stock: Stock,
-) -> Bool {
-  usable.size == others.size + 1
-    and keeps_all_in_stock(usable[others.size], stacks, stock)
-    and every at, lamp in others {
-      0 <= lamp < choices.size and keeps_all_in_stock(usable[at], choices[lamp], stock)
-    }
-}
+// No supply has a stack that isn't in stock, so nothing is lost by leaving those out.
+proof fn short_in_stock_is_short(usable: [List<Picks>], choices: [[Picks]], stock: Stock) {
+  require usable.size == choices.size and is_short(usable, stock)
+  require every lamp, stacks in choices { keeps_all_in_stock(usable[lamp], stacks, stock) }
 
-proof fn short_leaves_short(
-  usable: [List<Picks>],
-  stacks: [Picks],
-  choices: Choices,
-  others: [Int],
-  stock: Stock,
-) {
-  require has_all_in_stock(usable, stacks, choices, others, stock) and is_short(usable, stock)
+  claim is_short(choices, stock)
 
-  claim every picks in stacks { leaves_short(picks, choices, others, stock) }
-
-  prove every picks in stacks {
-    every given: List<Picks> { not supplies_beside(picks, given, choices, others, stock) }
-  } by {
-    if supplies_beside(picks, given, choices, others, stock) {
-      parts_serve(picks, given, usable, stacks, choices, others, stock)
+  prove every taken: Taken { not is_supply(taken.stacks, choices, stock) } by {
+    if is_supply(taken.stacks, choices, stock) {
+      each_is_in_stock(taken.stacks, stock)
+      prove is_supply(taken.stacks, usable, stock)
     }
   }
 }
 
-// For each lamp, one of its choices that's part of the stack that it's given.
-spec fn parts_of(given: [Picks], choices: Choices, lamps: [Int]) -> [Picks] {
-  lamps.map(lamp => {
-    (choices.get(lamp) else []).first_where(picks => is_part_of(picks, stack_for(given, lamp)))
-      else []
-  })
-}
-
-proof fn parts_serve(
-  picks: Picks,
-  given: [Picks],
-  usable: [List<Picks>],
-  stacks: [Picks],
-  choices: Choices,
-  others: [Int],
-  stock: Stock,
-) {
-  require has_all_in_stock(usable, stacks, choices, others, stock) and stacks.has(picks)
-  require supplies_beside(picks, given, choices, others, stock)
-
-  claim not is_short(usable, stock)
-
-  parts = parts_of(given, choices, others)
-  prove every at, lamp in others {
-    choices[lamp].has(parts[at]) and is_part_of(parts[at], stack_for(given, lamp))
-  }
-
-  each_is_in_stock(parts + [picks], stock)
-}
-
-proof fn each_is_in_stock(taken: [Picks], stock: Stock) {
+pub proof fn each_is_in_stock(taken: [Picks], stock: Stock) {
   require every gel, sheets in stock {
     if sheets is some(left) { sheets_in(taken, gel) <= left }
   }
@@ -166,17 +101,17 @@ proof fn no_supply_has_pair(
 
   claim are_listed(apart, stock) and keeps_supplies(apart, usable, stock)
 
-  prove every taken: List<Picks> {
-    if serves(taken, usable, stock) { serves(taken, apart, stock) }
+  prove every taken: Taken {
+    if is_supply(taken.stacks, usable, stock) { is_supply(taken.stacks, apart, stock) }
   } by {
-    if taken.find_where(picks => holds_pair(picks, pair)) is some(lamp) {
-      taping_serves(taken, lamp, usable, taped, pair, stock, rest)
+    if taken.stacks.find_where(picks => holds_pair(picks, pair)) is some(lamp) {
+      taping_keeps_supply(taken.stacks, lamp, usable, taped, pair, stock, rest)
     }
   }
 }
 
 // If a lamp of a supply has the pair, it can take the taped sheet instead.
-proof fn taping_serves(
+proof fn taping_keeps_supply(
   taken: [Picks],
   lamp: Int,
   usable: [List<Picks>],
@@ -186,7 +121,9 @@ proof fn taping_serves(
   rest: Stock,
 ) {
   require are_listed(usable, stock) and is_taping(taped, rest, usable, stock, pair)
-  require serves(taken, usable, stock) and 0 <= lamp < taken.size and holds_pair(taken[lamp], pair)
+  require is_supply(taken, usable, stock)
+    and 0 <= lamp < taken.size
+    and holds_pair(taken[lamp], pair)
 
   claim not is_short(taped, rest)
 
@@ -199,7 +136,7 @@ proof fn taping_serves(
   }
 
   each_is_in_stock(retaken, rest)
-  prove serves(retaken, taped, rest)
+  prove is_supply(Taken { stacks: retaken }.stacks, taped, rest)
 }
 
 proof fn taping_trades_sheets(taken: [Picks], lamp: Int, pair: Pair, new_gel: Int, gel: Int) {
@@ -252,9 +189,9 @@ proof fn priced_out_is_short(usable: [List<Picks>], stock: Stock, prices: Prices
 
   claim is_short(usable, stock)
 
-  prove every taken: List<Picks> { not serves(taken, usable, stock) } by {
-    if serves(taken, usable, stock) {
-      bill_is_at_most_worth(taken, usable, stock, prices, stock.size)
+  prove every taken: Taken { not is_supply(taken.stacks, usable, stock) } by {
+    if is_supply(taken.stacks, usable, stock) {
+      bill_is_at_most_worth(taken.stacks, usable, stock, prices, stock.size)
     }
   }
 }
@@ -266,7 +203,7 @@ proof fn bill_is_at_most_worth(
   prices: Prices,
   gels: Int,
 ) {
-  require serves(taken, usable, stock) and are_prices(prices, stock) and 0 <= gels <= stock.size
+  require is_supply(taken, usable, stock) and are_prices(prices, stock) and 0 <= gels <= stock.size
 
   claim bill(taken, prices, gels) <= worth_of(stock, prices, gels)
 
