@@ -3,8 +3,8 @@ part proofs/plan
 
 import ./matching { Goal, are_best_stacks, beats, is_match }
 import ./stack { Gel, Picks }
-import ./stock { Choices, Stock, after_cutting, is_enough_for, is_part_of }
-import ./supply { Taken, can_supply, is_short, is_supply, sheets_in }
+import ./stock { Choices, Stock, is_enough_for, is_part_of }
+import ./supply { Shelf, Taken, is_short, is_supply, sheets_in }
 import ./temperature { Kelvin, LampKelvin }
 
 pub data Lamp { name: Text, kelvin: LampKelvin }
@@ -119,12 +119,12 @@ pub fn make(gels: [Gel], stock: Stock, lamps: [Kelvin], goal: Goal) -> Plan {
   }
 
   choices = lamps.map(lamp => matching.best_stacks(gels, lamp, goal))
-  shifts = gels.map(gel => Int(gel.shift))
-  matched = lamps_to_match(choices, stock, shifts)
+  var shelf = Shelf(gels, stock), outcomes = List<Outcome>()
 
-  var outcomes = List<Outcome>(), left = stock
+  // First settle which lamps are matched, and then give each of those its stack.
+  matched = lamps_to_match(choices, shelf)
   for lamp, stacks in choices {
-    invariant outcomes.size == lamp and adds_up(outcomes, left, stock)
+    invariant outcomes.size == lamp and adds_up(outcomes, shelf.stock, stock)
     invariant every at, outcome in outcomes {
       is_true_of(outcome, gels, lamps[at], goal) and (outcome is :matched(_)) == matched.has(at)
     }
@@ -137,11 +137,11 @@ pub fn make(gels: [Gel], stock: Stock, lamps: [Kelvin], goal: Goal) -> Plan {
 
     if matched.has(lamp) {
       later = choices_for(matched.filter(other => other > lamp), choices)
-      picks = best_affordable(stacks, later, left, shifts)
+      picks = best_affordable(stacks, later, shelf)
       proof first_affordable_is_unbeaten(
-        picks, outcomes, left, choices, matched, gels, stock, lamps, goal,
+        picks, outcomes, shelf.stock, choices, matched, gels, stock, lamps, goal,
       )
-      left = after_cutting(left, picks)
+      shelf.cut(picks)
       outcomes.push(:matched(picks))
     } else {
       prove stacks.is_empty() or is_match(stacks[0], gels, lamps[lamp], goal)
@@ -155,17 +155,17 @@ pub fn make(gels: [Gel], stock: Stock, lamps: [Kelvin], goal: Goal) -> Plan {
     no_rival_matches_next(outcomes[..at], choices, matched, gels, stock, lamps, goal)
   }
 
-  Plan { outcomes, left }
+  Plan { outcomes, left: shelf.stock }
 }
 
 // Each lamp that the stock can supply together with those that were taken before it.
-fn lamps_to_match(choices: Choices, stock: Stock, shifts: [Int]) -> List<Int> {
+fn lamps_to_match(choices: Choices, shelf: Shelf) -> List<Int> {
   claim rises_within(result, 0, choices.size)
-  claim every lamp in 0..choices.size { is_taken_or_short(lamp, result, choices, stock) }
+  claim every lamp in 0..choices.size { is_taken_or_short(lamp, result, choices, shelf.stock) }
 
   var matched = List<Int>()
   for lamp in 0..choices.size {
-    if can_supply(choices_for(copy matched + [lamp], choices), stock, shifts) { matched.push(lamp) }
+    if shelf.can_supply(choices_for(copy matched + [lamp], choices)) { matched.push(lamp) }
   }
 
   matched
@@ -183,28 +183,28 @@ fn choices_for(lamps: [Int], choices: Choices) -> List<[Picks]> {
 const run_growth = 4
 
 // The first of a lamp's stacks that leaves enough for the `later` lamps. One of them is known to.
-fn best_affordable(ranked: [Picks], later: [[Picks]], stock: Stock, shifts: [Int]) -> Picks {
-  claim is_first_affordable(result, ranked, later, stock)
+fn best_affordable(ranked: [Picks], later: [[Picks]], shelf: Shelf) -> Picks {
+  claim is_first_affordable(result, ranked, later, shelf.stock)
 
-  stacks = supply.in_stock(ranked, stock)
+  stacks = supply.in_stock(ranked, shelf.stock)
 
   // One search rules out a whole run of stacks. The runs start short, since the very best often
   // will do.
   var low = 0, high = stacks.size
   while high - low > 1 {
     // No stack is passed over unless it has been ruled out.
-    invariant every tried in stacks[..low] { is_short(later + [[tried]], stock) }
+    invariant every tried in stacks[..low] { is_short(later + [[tried]], shelf.stock) }
 
     middle = min(run_growth * low + 1, (low + high) / 2)
-    if can_supply(later + [stacks[low..middle]], stock, shifts) {
+    if shelf.can_supply(later + [stacks[low..middle]]) {
       high = middle
     } else {
-      proof each_of_run_is_short(stacks[low..middle], later, stock)
+      proof each_of_run_is_short(stacks[low..middle], later, shelf.stock)
       low = middle
     }
   }
 
   best = stacks.get(low) else panic("the stock was found to supply all of these lamps")
-  proof first_in_stock_is_first(ranked, later, stock, low)
+  proof first_in_stock_is_first(ranked, later, shelf.stock, low)
   best
 }

@@ -7,7 +7,7 @@
 part proofs/supply
 
 import ./portions { Portion, Split }
-import ./stack { Picks }
+import ./stack { Gel, Picks }
 import ./stock { Choices, Stock, after_cutting, can_cut, is_enough_for, is_left_after }
 
 // How long the search's first turn is. Any number from 1 up will do, and only changes the speed.
@@ -57,15 +57,21 @@ pub spec fn is_short(choices: [[Picks]], stock: Stock) -> Bool {
   every taken: Taken { not is_supply(taken.stacks, choices, stock) }
 }
 
-// Whether each lamp can have one of its choices. The gels' `shifts` only change the speed.
-pub fn can_supply(choices: [[Picks]], stock: Stock, shifts: [Int]) -> Bool {
-  claim result or is_short(choices, stock)
+// A stock to search. It also keeps how far each gel shifts, which only changes the search's speed.
+pub type Shelf { pub readonly stock: Stock, strength: List<F64> }
 
-  var usable = choices.map(stacks => in_stock(stacks, stock))
-  var guide = Guide {
-    strength: shifts.map(shift => F64(shift.abs())),
-    blame: List.filled(stock.size, 0.0),
-  }
+pub fn Shelf.new(gels: [Gel], stock: Stock) -> Shelf {
+  Shelf { stock, strength: gels.map(gel => F64(Int(gel.shift).abs())) }
+}
+
+pub fn Shelf.cut(edit self, picks: Picks) { @stock = after_cutting(@stock, picks) }
+
+// Whether each lamp can have one of its choices.
+pub fn Shelf.can_supply(self, choices: [[Picks]]) -> Bool {
+  claim result or is_short(choices, @stock)
+
+  var usable = choices.map(stacks => in_stock(stacks, @stock))
+  var guide = Guide { strength: @strength, blame: List.filled(@stock.size, 0.0) }
 
   // Either order of pairs is very slow on some stocks, but seldom on the same ones. So they take
   // turns, which grow until one is long enough.
@@ -73,10 +79,10 @@ pub fn can_supply(choices: [[Picks]], stock: Stock, shifts: [Int]) -> Bool {
   spec at_first = usable
   loop {
     guide.steps_left = steps
-    match search(edit usable, stock, edit guide) {
+    match search(edit usable, @stock, edit guide) {
       :enough => return true
       :short => {
-        proof short_in_stock_is_short(at_first, choices, stock)
+        proof short_in_stock_is_short(at_first, choices, @stock)
         return false
       }
       :unsure => {}

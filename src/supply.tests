@@ -1,4 +1,5 @@
 import random
+import ./helpers
 import ./stock { Sheets }
 
 // Tries every choice, with no portions and no prices.
@@ -13,7 +14,8 @@ fn can_supply_slowly(choices: [List<Picks>], taken: [Int], sheets: Stock) -> Boo
 
 // Whether each of these lamps can have a stack. The gels' shifts are made up.
 fn can_supply_all(choices: Choices, stock: Stock) -> Bool {
-  can_supply(choices.map(stacks => stacks[..]), stock, List.filled_by(stock.size, gel => 10 * gel))
+  gels = List.filled_by(stock.size, at => helpers.gel("", 10 * at))
+  Shelf(gels, stock).can_supply(choices.map(stacks => stacks[..]))
 }
 
 type Position = Int where 0 <= it <= 4
