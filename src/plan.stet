@@ -9,7 +9,13 @@ import ./temperature { Kelvin, LampKelvin }
 
 pub data Lamp { name: Text, kelvin: LampKelvin }
 
-pub type Outcome = matched(Picks) | out_of_stock | no_match
+pub type Outcome = matched(Picks) | unmatched(Reason)
+
+// Why a lamp is unmatched, and the words for that in the table and on the sheet.
+pub table Reason | label: Str {
+  out_of_stock   | "out of stock"
+  no_match       | "no match"
+}
 
 // An outcome for each lamp, and the stock that's left.
 pub data Plan { outcomes: List<Outcome>, left: Stock }
@@ -48,8 +54,8 @@ spec fn adds_up(outcomes: [Outcome], left: Stock, stock: Stock) -> Bool {
 spec fn is_true_of(outcome: Outcome, gels: [Gel], lamp: Kelvin, goal: Goal) -> Bool {
   match outcome {
     :matched(picks) => is_match(picks, gels, lamp, goal)
-    :out_of_stock => any picks: Picks { is_match(picks, gels, lamp, goal) }
-    :no_match => every picks: Picks { not is_match(picks, gels, lamp, goal) }
+    :unmatched(:out_of_stock) => any picks: Picks { is_match(picks, gels, lamp, goal) }
+    :unmatched(:no_match) => every picks: Picks { not is_match(picks, gels, lamp, goal) }
   }
 }
 
@@ -145,7 +151,7 @@ pub fn make(gels: [Gel], stock: Stock, lamps: [Kelvin], goal: Goal) -> Plan {
       outcomes.push(:matched(picks))
     } else {
       prove stacks.is_empty() or is_match(stacks[0], gels, lamps[lamp], goal)
-      outcomes.push(if stacks.is_empty() { :no_match } else { :out_of_stock })
+      outcomes.push(:unmatched(if stacks.is_empty() { :no_match } else { :out_of_stock }))
     }
   }
 

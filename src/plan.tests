@@ -13,12 +13,14 @@ test "a lamp gives up its best stack if a later one needs it" {
 
 test "a lamp is never left out for the sake of later ones" {
   expect make([gel("", 25, 0.9)], [2], [5_000, 4_444, 4_444], to_4000).outcomes
-    == [:matched([0, 0]), :out_of_stock, :out_of_stock]
+    == [:matched([0, 0]), :unmatched(:out_of_stock), :unmatched(:out_of_stock)]
 }
 
 test "an unmatched lamp takes nothing from those after it" {
-  expect make([gel("", 25, 0.9)], [1], [5_000, 9_000, 4_444, 4_000], to_4000)
-    == Plan { outcomes: [:out_of_stock, :no_match, :matched([0]), :matched([])], left: [0] }
+  expect make([gel("", 25, 0.9)], [1], [5_000, 9_000, 4_444, 4_000], to_4000) == Plan {
+    outcomes: [:unmatched(:out_of_stock), :unmatched(:no_match), :matched([0]), :matched([])],
+    left: [0],
+  }
 }
 
 test "a roll never runs out" {
@@ -90,7 +92,7 @@ fn model_plan(gels: [ModelGel], lamps: [Kelvin], goal: Goal) -> Plan {
       .filter(counts => model_rank(counts, gels, lamp, goal) is not none)
       .sorted_by(counts => model_rank(counts, gels, lamp, goal) else [])
 
-    outcomes.push(if stacks.is_empty() { :no_match } else { :out_of_stock })
+    outcomes.push(:unmatched(if stacks.is_empty() { :no_match } else { :out_of_stock }))
     if first_plan(ranked + [stacks], gels) is not none {
       ranked.push(stacks)
       matched.push(at)

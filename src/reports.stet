@@ -150,9 +150,6 @@ fn lamp_table(gels: [Gel], lamps: [Lamp], target: InRange, outcomes: [Outcome]) 
   unicode.format_table(rows, [:left, :right, :right, :right, :right, :right, :left])
 }
 
-pub const out_of_stock_label = "out of stock"
-pub const no_match_label = "no match"
-
 pub data LampRow {
   kelvin: Text = "-",
   miss: Text = "-",
@@ -178,8 +175,7 @@ pub fn lamp_row(gels: [Gel], lamp: Kelvin, target: InRange, outcome: Outcome) ->
         stack: stack_name(stacked),
       }
     }
-    :out_of_stock => LampRow { stack: out_of_stock_label }
-    :no_match => LampRow { stack: no_match_label }
+    :unmatched(reason) => LampRow { stack: reason.label }
   }
 }
 

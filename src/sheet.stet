@@ -5,7 +5,7 @@ import ./figures
 import ./font
 import ./lamp_color
 import ./picture { Area, Picture, letter_pitch, ppm_header }
-import ./plan { Lamp, Outcome }
+import ./plan { Lamp, Outcome, Reason }
 import ./reports
 import ./stack { Gel, Share, kelvin_through, share_passed, strongest_first, total_shift }
 import ./temperature { InRange, Kelvin, LampKelvin }
@@ -15,7 +15,7 @@ pub type Row {
   before: LampKelvin,
   gels: List<Gel>,
   after: Kelvin,
-  why_unmatched: Text? = none,
+  why_unmatched: Reason? = none,
 }
   // Only the lamp's true result is drawn, and so never one that's out of range.
   claim if @why_unmatched is none {
@@ -33,10 +33,6 @@ pub fn Row.of(lamp: LampKelvin, take gels: List<Gel>, name: Str = "Bare lamp") -
 
   after = try kelvin_through(lamp, gels)
   Row { name, before: lamp, gels, after }
-}
-
-fn Row.unmatched(lamp: LampKelvin, name: Str, reason: Str) -> Row {
-  Row { name, before: lamp, gels: [], after: lamp, why_unmatched: reason }
 }
 
 // A row for each lamp of a plan.
@@ -68,15 +64,14 @@ fn planned_row(gels: [Gel], name: Str, lamp: LampKelvin, outcome: Outcome) -> Ro
     :matched(picks) => {
       Row.of(lamp, strongest_first(picks, gels), name) else panic("a match's result is in range")
     }
-    :out_of_stock => Row.unmatched(lamp, name, reports.out_of_stock_label)
-    :no_match => Row.unmatched(lamp, name, reports.no_match_label)
+    :unmatched(reason) => Row { name, before: lamp, gels: [], after: lamp, why_unmatched: reason }
   }
 }
 
 // The sheet's row has the printed row's stack, result and percentage, or its reason for having
 // none.
 spec fn shows_same_as(row: Row, printed: reports.LampRow) -> Bool {
-  if row.why_unmatched is some(reason) { return printed.stack == reason }
+  if row.why_unmatched is some(reason) { return printed.stack == reason.label }
 
   printed.stack == reports.stack_name(row.gels)
     and printed.kelvin == figures.kelvin(row.after)
@@ -126,7 +121,7 @@ pub fn lost_names(rows: [Row]) -> List<Text> {
 
 // The lines below the "after" swatch.
 fn caption(row: Row) -> List<Text> {
-  if row.why_unmatched is some(reason) { return wrap(reason) }
+  if row.why_unmatched is some(reason) { return wrap(reason.label) }
 
   shift = figures.signed(total_shift(row.gels))
   share = figures.percent(share_passed(row.gels))

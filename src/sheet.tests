@@ -216,7 +216,12 @@ test "a plan's rows show each stack with its strongest gel first, or why there's
     Lamp { name: "candle", kelvin: 1_000 },
     Lamp { name: "4", kelvin: 5_000 },
   ]
-  sheet = saved(plan_rows(gels, lamps, [:matched([0, 1]), :out_of_stock, :no_match, :matched([])]))
+  sheet = saved(plan_rows(gels, lamps, [
+    :matched([0, 1]),
+    :unmatched(:out_of_stock),
+    :unmatched(:no_match),
+    :matched([]),
+  ]))
   expect sheet.labels(16, 16, 2) == ["BEFORE", "3,200 K", "KEY", ""]
   expect sheet.labels(384, 16, 2)
     == ["AFTER", "4,950 K", "FULL CTB, 1/8 CTO", "-111 MIREDS, PASSES 28.9%"]
@@ -236,7 +241,7 @@ test "a plan's rows show each stack with its strongest gel first, or why there's
 }
 
 test "an unmatched lamp keeps its color, and has a full bar" {
-  outcome: Outcome = each(:out_of_stock, :no_match)
+  outcome: Outcome = each(:unmatched(:out_of_stock), :unmatched(:no_match))
   sheet = saved(plan_rows([full_blue], [Lamp { name: "key", kelvin: 3_200 }], [outcome]))
   expect [16, 383, 384, 751].all(x => is_black_body(sheet.at(x, 80), 3_200))
   for x in 0..336 { expect sheet.at(400 + x, 170)[0] == 0xdd }
@@ -269,7 +274,7 @@ test "a matched lamp that's out of range has no color before its gels, and its r
 
 test "an unmatched lamp's swatches have a color just when it's in range" (drawn: Lamp) {
   for kelvin in [drawn.kelvin, each(999, 1_000, 20_000, 20_001)] {
-    sheet = lone_row(kelvin, [], :no_match)
+    sheet = lone_row(kelvin, [], :unmatched(:no_match))
     for left in [16, 384] {
       expect (sheet.swatch_colors(left) == no_color) == (kelvin < 1_000 or kelvin > 20_000)
     }
@@ -284,7 +289,7 @@ test "a long temperature is written in the largest type that keeps it inside its
     (1_000_000_000_000, "1,000,000,000,000 K", 2),
     (Int.max_value(), "9,223,372,036,854,775,807 K", 2),
   )
-  sheet = lone_row(kelvin, [], :out_of_stock)
+  sheet = lone_row(kelvin, [], :unmatched(:out_of_stock))
   for left in [32, 400] { expect sheet.line(left, 144 - 7 * scale, scale) == shown }
   expect sheet.line(400, 184, 2) == "OUT OF STOCK"
 }

@@ -8,7 +8,7 @@ import ../helpers { ppm_of, row_of }
 import ../main {
   failed, five_gels, lost_name_warning, partly_planned, printed, sample_gels, with_files, with_gels,
 }
-import ../plan { Lamp, Outcome }
+import ../plan { Lamp, Reason }
 import ../sheet { Row, plan_rows }
 import ../stack { Gel }
 import ../temperature { InRange, Kelvin }
@@ -20,8 +20,8 @@ fn sample_row(name: Str, lamp: Kelvin, stacked: [Text]) -> Row {
   row_of(lamp, stacked.map(gel => list.find(gel) else panic("not in the sample")), name)
 }
 
-fn unmatched_row(name: Str, lamp: Kelvin, outcome: Outcome) -> Row {
-  plan_rows([], [Lamp { name, kelvin: lamp }], [outcome])[0]
+fn unmatched_row(name: Str, lamp: Kelvin, reason: Reason) -> Row {
+  plan_rows([], [Lamp { name, kelvin: lamp }], [:unmatched(reason)])[0]
 }
 
 const stocked_gels = """
