@@ -1,5 +1,6 @@
 // What the tests of several modules share.
-import ./sheet { Row }
+import ./drawing
+import ./sheet { Row, Sheet }
 import ./stack { Fraction, Gel, Shift, Transmission }
 import ./temperature { LampKelvin }
 
@@ -34,6 +35,6 @@ pub fn row_of(lamp: LampKelvin, gels: [Gel], name: Str = "Bare lamp") -> Row {
 // The file that's saved for these rows.
 pub fn ppm_of(rows: [Row]) -> List<u8> {
   var file = List<u8>()
-  sheet.write_ppm(rows, part => file.extend(part))
+  drawing.write_ppm(Sheet(rows), part => file.extend(part))
   file
 }

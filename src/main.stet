@@ -3,6 +3,7 @@ import cli
 import io
 import system
 import ./arguments
+import ./drawing
 import ./failure { Failure, bad_input, out_of_range, result_out_of_range }
 import ./figures
 import ./gel_list { GelList }
@@ -245,14 +246,15 @@ fn save_sheet(list_path: Path, rows: [sheet.Row], out: Path) {
 
   claim io.save_or_print.calls.size <= 1
 
+  to_draw = sheet.Sheet(rows)
   {
     if io.is_same_file(list_path, out) { fail bad_input("--out would overwrite the gel list") }
-    io.save_or_print(out, add => sheet.write_ppm(rows, add))
+    io.save_or_print(out, add => drawing.write_ppm(to_draw, add))
   } catch io.Error(e) {
     fail Failure { problem: :output_lost, message: "can't save the sheet: {e}" }
   }
 
-  for name in sheet.lost_names(rows) {
+  for name in to_draw.lost_names {
     warn("the sheet has ? for characters that it can't draw in {name}")
   }
 }

@@ -10,7 +10,7 @@ pub type LampKelvin = Int where it >= lowest_lamp_kelvin
 pub const lowest_kelvin = 1_000
 pub const highest_kelvin = 20_000
 
-// A temperature that may be given as a result, or drawn.
+// A temperature that may be a result or a target. A swatch at any other has no color.
 pub type InRange = Int where lowest_kelvin <= it <= highest_kelvin
 
 fn without_unit(text: Str) -> Text { text.lower_ascii().trim_suffix("k").trim() }
