@@ -37,7 +37,7 @@
 ### `plan`
 - A stack matches a lamp if it's within both limits, has a result in range and passes some light. It may be empty.
 - The better stack passes more light, exactly. Ties go to fewer sheets, then the smaller miss either way, then more sheets of the earliest listed gel on which they differ.
-- With the default options and the sample's gels, a plan for twelve lamps takes two seconds at most, whatever the stock. On the 39 gels of test/real_list.sh, its three plans take two seconds and 100 MB at most, and other stocks should be about as quick.
+- With the default options and the sample's gels, a plan for twelve lamps takes two seconds at most, whatever the stock. On the 39 gels of test/plan_speed/real_gels.csv, the three plans beside that file take two seconds and 100 MB at most, and other stocks should be about as quick.
 
 ### `light`
 - It spreads the light evenly over the beam's cone. Without a distance it converts only between lux and foot-candles, and `--beam` is refused.

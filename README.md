@@ -51,11 +51,11 @@ Which gels go on which lamp? Give a target and 1 to 12 lamps, most important fir
 
 A lamp that can't be matched along with those before it gets no gels. It's `out of stock` if more sheets would match it, and otherwise has `no match`.
 
-`plan` never settles for a worse plan to save time. These are the worst times and memory that were measured for twelve lamps, with the default options unless others are given. The 39 gels are the real list in test/real_list.sh.
+`plan` never settles for a worse plan to save time. These are the worst times and memory that were measured for twelve lamps, with the default options unless others are given. The 39 gels are the real list in test/plan_speed/real_gels.csv.
 
 | Gels | Lamps and stocks | Time | Memory |
 |-|-|-:|-:|
-| 39 | That script's three sets of lamps, on over 75,000 stocks | 0.1 s | under 25 MB |
+| 39 | The three sets of lamps that are planned beside that file, on over 75,000 stocks | 0.1 s | under 25 MB |
 | 39 | 10,000 random sets and stocks | 0.03 s | under 25 MB |
 | 39 | The slowest that a search over both found | 2.1 s | 2 MB |
 | 39 | The same, with `--sheets 4` | 8.4 s | 4 MB |
