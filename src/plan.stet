@@ -202,12 +202,7 @@ fn best_affordable(ranked: [Picks], later: [[Picks]], shelf: Shelf) -> Picks {
     invariant every tried in stacks[..low] { is_short(later + [[tried]], shelf.stock) }
 
     middle = min(run_growth * low + 1, (low + high) / 2)
-    if shelf.can_supply(later + [stacks[low..middle]]) {
-      high = middle
-    } else {
-      proof each_of_run_is_short(stacks[low..middle], later, shelf.stock)
-      low = middle
-    }
+    if shelf.can_supply(later + [stacks[low..middle]]) { high = middle } else { low = middle }
   }
 
   best = stacks.get(low) else panic("the stock was found to supply all of these lamps")

@@ -27,7 +27,6 @@ proof fn stand_in_is_found(stacks: [Picks], other: [Int], gels: [Gel], lamp: Kel
     thinner_is_as_bright(other, spare, gels)
   } else {
     prove is_lean_match(other, gels, lamp, goal)
-    prove stacks.has(other)
   }
 }
 

@@ -29,18 +29,6 @@ spec fn is_first_affordable(picks: Picks, ranked: [Picks], later: [[Picks]], sto
   }
 }
 
-proof fn each_of_run_is_short(run: [Picks], later: [[Picks]], stock: Stock) {
-  require is_short(later + [run], stock)
-
-  claim every tried in run { is_short(later + [[tried]], stock) }
-
-  prove every tried in run {
-    every taken: Taken { not is_supply(taken.stacks, later + [[tried]], stock) }
-  } by {
-    prove not is_supply(taken.stacks, later + [run], stock)
-  }
-}
-
 // The stock is short too with a stack that it doesn't have.
 proof fn first_in_stock_is_first(ranked: [Picks], later: [[Picks]], stock: Stock, at: Int) {
   spec stacks = ranked.filter(picks => is_enough_for(stock, picks))
@@ -52,21 +40,6 @@ proof fn first_in_stock_is_first(ranked: [Picks], later: [[Picks]], stock: Stock
 
   prove every tried in ranked {
     if not is_enough_for(stock, tried) { is_short(later + [[tried]], stock) }
-  } by {
-    unstocked_is_short(tried, later, stock)
-  }
-}
-
-proof fn unstocked_is_short(tried: Picks, later: [[Picks]], stock: Stock) {
-  require not is_enough_for(stock, tried)
-
-  claim is_short(later + [[tried]], stock)
-
-  prove every taken: Taken { not is_supply(taken.stacks, later + [[tried]], stock) } by {
-    if is_supply(taken.stacks, later + [[tried]], stock) {
-      supply.each_is_in_stock(taken.stacks, stock)
-      prove taken.stacks[later.size] == tried
-    }
   }
 }
 
@@ -119,7 +92,6 @@ proof fn no_rival_matches_next(
 
   lamp = earlier.size
   to_match = matched.filter(other => other < lamp) + [lamp]
-  prove rises_within(to_match, 0, lamps.size)
   prove every rival: List<Picks> {
     if is_rival(rival, lamps, stock)
         and matches_all(rival, earlier, gels, lamps, goal)
@@ -127,10 +99,7 @@ proof fn no_rival_matches_next(
       not is_short(choices_of(to_match, choices), stock)
     }
   } by {
-    prove matches_each(rival, to_match, gels, lamps, goal)
     rival_supplies(rival, to_match, 0, choices, gels, stock, lamps, goal)
-    taken = Taken { stacks: parts_for(to_match, rival, choices) }
-    prove is_supply(taken.stacks, choices_of(to_match, choices), stock)
   }
 }
 
@@ -172,12 +141,6 @@ proof fn rival_supplies(
   } by {
     some_use_no_more(rival, some_lamps, choices, low, rival.size, gel)
   }
-
-  prove every lamp in some_lamps { choices[lamp].has(part_for(lamp, rival, choices)) } by {
-    prove matching.has_stand_in(choices[lamp], rival[lamp], gels, lamps[lamp], goal)
-  }
-
-  prove is_supply(parts_for(some_lamps, rival, choices), choices_of(some_lamps, choices), stock)
 }
 
 proof fn some_use_no_more(
@@ -243,7 +206,6 @@ proof fn first_affordable_is_unbeaten(
       not beats(rival[lamp], picks, gels, lamps[lamp], goal)
     }
   } by {
-    prove matches_each(rival, others, gels, lamps, goal)
     rival_supplies(rival, others, lamp + 1, choices, gels, stock, lamps, goal)
     if choices[lamp].find_where(
       listed => is_part_of(listed, rival[lamp])

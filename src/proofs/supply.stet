@@ -30,16 +30,9 @@ proof fn short_in_stock_is_short(usable: [List<Picks>], choices: [[Picks]], stoc
   require every lamp, stacks in choices { keeps_all_in_stock(usable[lamp], stacks, stock) }
 
   claim is_short(choices, stock)
-
-  prove every taken: Taken { not is_supply(taken.stacks, choices, stock) } by {
-    if is_supply(taken.stacks, choices, stock) {
-      each_is_in_stock(taken.stacks, stock)
-      prove is_supply(taken.stacks, usable, stock)
-    }
-  }
 }
 
-pub proof fn each_is_in_stock(taken: [Picks], stock: Stock) {
+proof fn each_is_in_stock(taken: [Picks], stock: Stock) {
   require every gel, sheets in stock {
     if sheets is some(left) { sheets_in(taken, gel) <= left }
   }
