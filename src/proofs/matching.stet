@@ -26,7 +26,9 @@ proof fn stand_in_is_found(stacks: [Picks], other: [Int], gels: [Gel], lamp: Kel
     stand_in_is_found(stacks, other.without(spare), gels, lamp, goal)
     thinner_is_as_bright(other, spare, gels)
   } else {
+    // With no sheet to spare, the stack is listed, and stands in for itself.
     prove is_lean_match(other, gels, lamp, goal)
+    prove stacks.has(other)
   }
 }
 
